@@ -1,0 +1,127 @@
+// The board's memories, and the parts that their traffic passes through:
+//
+//     processor <-> bus buffer <-> RAM -> latch -> screen or speaker
+//
+// A fault is nothing but a mask on one part. No other code knows that there is one, so a faulty
+// board runs the same instructions as a good one.
+import ./faults { Fault, Line, Part, Timer }
+
+pub const clock_hz = 8000
+
+pub table Memory | ram: Part   | latch: Part {
+  tiles          | :tile_ram   | :tile_latch
+  sprites        | :sprite_ram | :sprite_latch
+  tone           | :tone_ram   | :tone_latch
+}
+
+// What one part does to the lines that pass through it. The defaults change nothing.
+data Masks { stuck_low: u8 = 0, stuck_high: u8 = 0, joined: u8 = 0 }
+
+fn Masks.pass_data(self, byte: u8) -> u8 { (byte & ~@stuck_low) | @stuck_high }
+
+// Of two joined lines, a low one pulls the other down.
+fn Masks.pass_address(self, address: u8) -> u8 {
+  if (address & @joined) == @joined { address } else { address & ~@joined }
+}
+
+fn bit(line: Line) -> u8 { u8(1) << line }
+
+fn masks_for(defect: faults.Defect) -> Masks {
+  match defect {
+    :stuck(line, :low) => Masks { stuck_low: bit(line) }
+    :stuck(line, :high) => Masks { stuck_high: bit(line) }
+    :joined(first, second) => Masks { joined: bit(first) | bit(second) }
+    :stopped(timer) => Masks { stuck_low: bit(timer.line) }
+  }
+}
+
+// A stuck bit holds its level, and every other bit gets through.
+claim every line: Line, other: Line, level: faults.Level, byte: u8 {
+  is_high(masks_for(:stuck(line, level)).pass_data(byte), other)
+    == if other == line { level == :high } else { is_high(byte, other) }
+}
+
+// Joined lines are high only if both are driven high, and every other line gets through.
+claim every first: Line, second: Line, other: Line, address: u8 {
+  is_high(masks_for(:joined(first, second)).pass_address(address), other)
+    == if other == first or other == second {
+      is_high(address, first) and is_high(address, second)
+    } else {
+      is_high(address, other)
+    }
+}
+
+spec fn is_high(byte: u8, line: Line) -> Bool { (byte >> line) & 1 == 1 }
+
+const part_count = Part.all.size
+const memory_count = Memory.all.size
+
+// RAM wakes up full of junk. It's the same junk every time, so a test can be repeated.
+const junk: [u8; 256] = make_junk()
+
+fn make_junk() -> [u8; 256] {
+  var cells = [u8(0); 256], state = u32(1981)
+  for edit cell in cells {
+    state = state *% 1_664_525 +% 1_013_904_223
+    cell = u8(state >> 24)
+  }
+
+  cells
+}
+
+// The tone RAM has five address lines, and so uses only its first 32 cells.
+pub type Board { masks: [Masks; part_count], cells: [[u8; 256]; memory_count] }
+
+// Returns a board with no fault, just after it's switched on.
+pub fn Board.good() -> Board {
+  Board { masks: [Masks {}; part_count], cells: [junk; memory_count] }
+}
+
+pub fn Board.with_fault(fault: Fault) -> Board {
+  var board = Board.good()
+  board.masks[Int(fault.part)] = masks_for(fault.defect)
+  board
+}
+
+fn Board.masks_of(self, part: Part) -> Masks { @masks[Int(part)] }
+
+// The processor writes these bytes one at a time, from address 0 up.
+pub fn Board.load(edit self, memory: Memory, bytes: [u8]) {
+  require bytes.size <= 1 << memory.ram.address_lines
+
+  bus = @masks_of(:bus_buffer)
+  ram = @masks_of(memory.ram)
+  for address, byte in bytes {
+    @cells[Int(memory)][ram.pass_address(bus.pass_address(u8(address)))] = bus.pass_data(byte)
+  }
+}
+
+// The processor reads a byte back.
+pub fn Board.read_back(self, memory: Memory, address: u8) -> u8 {
+  @read_through(:bus_buffer, memory, address)
+}
+
+// The picture or sound circuit reads a byte.
+pub fn Board.fetch(self, memory: Memory, address: u8) -> u8 {
+  @read_through(memory.latch, memory, address)
+}
+
+fn Board.read_through(self, part: Part, memory: Memory, address: u8) -> u8 {
+  outer = @masks_of(part)
+  ram = @masks_of(memory.ram)
+  cell = @cells[Int(memory)][ram.pass_address(outer.pass_address(address))]
+  outer.pass_data(ram.pass_data(cell))
+}
+
+// Whether a tick comes out of the timer at the end of this clock cycle.
+pub inline fn Board.ticks(self, timer: Timer, cycle: Size) -> Bool {
+  output: u8 = if (cycle + 1) % timer.period == 0 { bit(timer.line) } else { 0 }
+  @masks_of(timer.chip).pass_data(output) != 0
+}
+
+// Counts the ticks that come out of the timer in this many clock cycles.
+pub inline fn Board.count_ticks(self, timer: Timer, cycles: Size) -> Int {
+  var count = 0
+  for cycle in 0..cycles { count += Int(@ticks(timer, cycle)) }
+  count
+}
