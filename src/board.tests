@@ -1,8 +1,5 @@
 import ./faults { catalog }
-
-fn broken(code: Str) -> Board {
-  Board.with_fault(Fault.parse(code.words().list()) else panic("not a fault"))
-}
+import ./helpers { broken }
 
 // A plain model of one part, which handles each wire by itself and has no masks.
 fn wires(byte: u8) -> List<Bool> { List.filled_by(8, line => (byte >> line) & 1 == 1) }

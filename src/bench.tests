@@ -1,0 +1,21 @@
+import ./helpers { broken }
+
+test "a stuck bit shows only in a pattern that drives it the other way" {
+  board = broken("U2 D3 high")
+  expect run(board, :memory(:tiles, :zeros)) == :bytes(:zeros, List.filled(256, u8(0x08)))
+  expect run(board, :memory(:tiles, :ones)) == run(Board.good(), :memory(:tiles, :ones))
+}
+
+test "joined lines slip past a pattern that's the same everywhere" {
+  board = broken("U4 A2 A5")
+  for pattern in Pattern.all {
+    test = Test.memory(:sprites, pattern)
+    expect (run(board, test) != run(Board.good(), test)) == (pattern == :address)
+  }
+}
+
+test "a fault in the bus buffer spoils both memories, and one in a RAM only its own" {
+  test = Test.memory(:sprites, :checker)
+  expect run(broken("U1 D0 low"), test) != run(Board.good(), test)
+  expect run(broken("U2 D0 low"), test) == run(Board.good(), test)
+}

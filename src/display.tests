@@ -1,0 +1,26 @@
+import ./board { Board }
+import ./helpers { broken }
+
+test "a pattern that passes takes one line" {
+  expect show(bench.run(Board.good(), :memory(:tiles, :ones)))
+    == "Wrote ff to every address. All 256 bytes read back right.\n"
+}
+
+test "a pattern that fails shows each wrong byte at its address" {
+  lines = show(bench.run(broken("U2 A0 A4"), :memory(:tiles, :address))).lines()
+  expect lines.size == 18
+  expect lines[..4] == [
+    "Wrote each address to itself. 128 of 256 bytes read back wrong:",
+    "     _0 _1 _2 _3 _4 _5 _6 _7 _8 _9 _a _b _c _d _e _f",
+    "  0_ 10 10 12 12 14 14 16 16 18 18 1a 1a 1c 1c 1e 1e",
+    "  1_ .. .. .. .. .. .. .. .. .. .. .. .. .. .. .. ..",
+  ]
+}
+
+test "a timer's rate is shown beside its rating" {
+  expect show(bench.run(broken("U8 blink"), :timers)).lines()[..3] == [
+    "  timer      ticks a second   rated",
+    "  U8 frame               32      32",
+    "  U8 blink                0       2",
+  ]
+}
