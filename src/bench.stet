@@ -44,7 +44,8 @@ pub type Reading =
   | bytes(Pattern, List<u8>)  // what was read back from each address
   | rates(List<Int>)          // each timer's ticks in a second
 
-pub fn run(take board: Board, test: Test) -> Reading {
+pub fn run(switched_on: Board, test: Test) -> Reading {
+  var board = copy switched_on
   match test {
     :memory(memory, pattern) => {
       board.load(memory, List.filled_by(256, address => pattern.byte_at(u8(address))))

@@ -1,6 +1,33 @@
-// Lists the faults that the bench can plant.
-import ./faults
+// Plants a fault, and then answers the learner's commands from standard input.
+import cli
+import io
+import ./session { Session }
 
-fn main() {
-  for fault in faults.catalog { Console.print("{fault.code()}: {fault.description()}") }
+// Plants a fault in an arcade board, for you to find and repair. Type `help` at its prompt.
+data Options {
+  job: Int?,  // which job to work on (the same number always has the same fault)
+}
+
+Options is cli.Cli { job as "--job NUMBER" }
+
+// A job that's picked at random gets a number that's short enough to remember.
+const random_jobs = 100_000
+
+fn work(options: Options) {
+  var session = Session.new(options.job else Random.below(random_jobs)), input = io.stdin()
+  prompt = if Terminal.is_terminal(:input) { "bench> " } else { "" }
+  io.write_stdout(session.greeting())
+  loop {
+    io.write_stdout("\n{prompt}")
+    line = input.read_line() else return io.write_stdout(session.farewell())
+    reply = session.respond(line.utf8_lossy())
+    io.write_stdout(reply.text)
+    if reply.is_last { return }
+  }
+}
+
+fn main() -> u8 {
+  options = cli.read<Options>("repair-bench") catch e { return cli.report(e) }
+  work(options) catch e { return io.report(1, "repair-bench: {e}") }
+  0
 }

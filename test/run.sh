@@ -2,5 +2,5 @@
 # Runs the built program, $PROGRAM, in an empty folder.
 set -eu
 
-"$PROGRAM" > out
-grep -q 'U9 tempo' out
+echo 'try U9 tempo on timers' | "$PROGRAM" > out
+grep -q 'U9 tempo  *0  *8$' out

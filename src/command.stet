@@ -1,0 +1,52 @@
+// What the learner can type at the prompt.
+import ./bench { Test, all_tests }
+import ./faults { Fault }
+
+pub type Command = run(Test) | run_good(Test) | run_with(Fault, Test) | help | give_up | quit
+
+pub table Mistake | advice: Str {
+  unknown_command | "That isn't a command. Type `help` for the list."
+  unknown_test    | "That isn't a test. Type `help` for the list."
+  unknown_fault   | "The board has no such fault. Name one like U2 D3 high, U5 A1 A4 or U9 tempo."
+  incomplete_try  | "Name a fault and a test, as in `try U2 D3 high on memory tiles zeros`."
+}
+
+pub const help = """
+  Tests
+    memory RAM PATTERN  write a pattern to a RAM and read it back
+                        RAM: tiles, sprites   PATTERN: zeros, ones, checker, address
+    timers              count each timer's ticks
+  For comparison
+    good TEST           run a test on a good board
+    try FAULT on TEST   run it on a board with a fault that you name
+  Other
+    give up             be told the fault
+    quit                leave without being told
+  A FAULT is a stuck data bit (U2 D3 high), two joined address lines (U5 A1 A4)
+  or a stopped timer (U9 tempo).
+
+  """
+
+pub fn parse(line: Str) -> Command {
+  lowered = line.lower_ascii()
+  words = lowered.words().list()
+  match words[..] {
+    ["help"] | ["?"] => :help
+    ["give", "up"] => :give_up
+    ["quit"] | ["exit"] => :quit
+    ["good", ..] => :run_good(parse_test(words[1..]))
+    ["try", ..] => {
+      on = words.find("on") else fail Mistake.incomplete_try
+      :run_with(parse_fault(words[1..on]), parse_test(words[on + 1..]))
+    }
+    ["memory" | "timers", ..] => :run(parse_test(words))
+    else => fail Mistake.unknown_command
+  }
+}
+
+fn parse_test(words: [Str]) -> Test {
+  wanted = words.join(" ")
+  all_tests.first_where(test => test.command() == wanted) else fail Mistake.unknown_test
+}
+
+fn parse_fault(words: [Str]) -> Fault { Fault.parse(words) else fail Mistake.unknown_fault }

@@ -1,0 +1,22 @@
+import ./helpers { fault_named }
+
+test "every test can be run by its command, and the help names its words" {
+  for test in all_tests {
+    expect parse(test.command()) == :run(test)
+    expect parse("good {test.command()}") == :run_good(test)
+    expect test.command().words().all(word => help.contains(word))
+  }
+}
+
+test "case and spacing don't matter" {
+  expect parse("  Try u2  D3 HIGH on\tTimers ") == :run_with(fault_named("U2 D3 high"), :timers)
+}
+
+test "a mistake is named" {
+  expect parse(each("", "dance", "quit now")) fails :unknown_command
+  expect parse(
+    each("good", "memory tiles", "memory tone ones", "try U8 frame on")
+  ) fails :unknown_test
+  expect parse(each("try on timers", "try U2 D9 low on timers")) fails :unknown_fault
+  expect parse("try U8 frame timers") fails :incomplete_try
+}

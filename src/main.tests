@@ -1,0 +1,37 @@
+// These tests run the real main on a simulated machine.
+import server/scenarios { CommandResult, run_command }
+import ./job { fault_for }
+
+fn with_tool(scene: fn()) { scenarios.run(main, autostart: false, scene) }
+
+const greeting =
+  "Job 7: a Night Moth board has come in with one fault.\n" + "Type `help` for the commands.\n"
+
+test "leaving keeps the fault secret" with scenarios {
+  input = each("", "quit\ngive up\n")
+  farewell = "The board is still broken. Run with --job 7 to start on it again.\n"
+  with_tool(() => {
+    expect run_command("--job 7", input) == CommandResult { stdout: "{greeting}\n{farewell}" }
+  })
+}
+
+test "a mistake doesn't end the job, and giving up names the fault" with scenarios {
+  with_tool(() => {
+    expect run_command("--job 7", input: concat([[0xff, '\n'], "give up"])) == CommandResult {
+      stdout: "{greeting}\nThat isn't a command. Type `help` for the list.\n\n"
+        + "The fault: {fault_for(7).description()}.\n",
+    }
+  })
+}
+
+test "a job that's picked at random can be had again by its number" with scenarios {
+  with_tool(() => {
+    first = run_command("", input: "give up")
+    number = first.stdout.cut(':').0.trim_prefix("Job ")
+    expect run_command("--job {number}", input: "give up") == first
+  })
+}
+
+test "a bad option is refused" with scenarios {
+  with_tool(() => { expect run_command("--job seven").exit_code == 2 })
+}
