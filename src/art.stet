@@ -21,17 +21,17 @@ const glyph_sheet = """
   #.#. #.#. .#.. #.#. #.#. #... #.#. #.#. #.#. #... ##.. #.#. ..#. .#.. #.#. #.#.
   .##. #.#. ###. .#.. #.#. ###. #.#. #.#. .#.. #... .##. #.#. ##.. .#.. ###. .#..
 
-  #.#. #.#. #.#. ###. .... .... .... ..#. .... .... .... #### ...# #... .... ....
+  #.#. #.#. #.#. ###. .... .... .... .... .... .... .... #### ...# #... .... ....
   #.#. #.#. #.#. ..#. .... .#.. .... .... #.#. .#.. #.#. #### ..## ##.. .... ....
-  ###. .#.. .#.. .#.. .... .... .... .... .#.. ###. ###. #### .### ###. .##. ....
+  ###. .#.. .#.. .#.. .... .... .... ..#. .#.. ###. ###. #### .### ###. .##. ....
   ###. #.#. .#.. #... .... .... ...# .... #.#. .#.. .#.. #### #### #### #### #.#.
   #.#. #.#. .#.. ###. .... .... .... .... .... .... .... #### #### #### #### ####
 
   .... .##. .... .... .... .... ##.. ..## .... ..#. #... ###. .#.. #.#. .... .##.
-  #### .##. .##. #.#. .##. .#.# #... ...# .... .#.. .#.. ..#. .#.. .#.# .#.# ####
-  .#.# .##. .##. .... .##. #### #... ...# ###. #... ..#. .#.. .#.. #.#. #.#. ####
-  #### .##. .... #.#. .##. #### #... ...# .... .#.. .#.. .... .... .#.# .... ####
-  .#.# .##. .... .... .##. #### ##.. ..## .... ..#. #... .#.. .#.. #.#. .... .##.
+  #### .##. .##. #.#. .##. .#.. #... ...# .... .#.. .#.. ..#. .#.. .#.# .#.# ####
+  .#.# .##. .##. .... .##. #.#. #... ...# ###. #... ..#. .#.. .#.. #.#. #.#. ####
+  #### .##. .... #.#. .##. .#.. #... ...# .... .#.. .#.. .... .... .#.# .... ####
+  .#.# .##. .... .... .##. .... ##.. ..## .... ..#. #... .#.. .#.. #.#. .... .##.
   """
 
 pub type Shape = moth | moth_flapping | bat | bat_flapping | moon | lantern | cat | cloud

@@ -2,6 +2,8 @@
 // always gives the same reading for a test.
 import ./board { Board, Memory, clock_hz }
 import ./faults { Timer }
+import ./screens { Screen }
+import ./video
 
 pub type Pattern = zeros | ones | checker | address
 
@@ -14,7 +16,7 @@ pub fn Pattern.byte_at(self, address: u8) -> u8 {
   }
 }
 
-pub type Test = memory(Memory, Pattern) | timers
+pub type Test = memory(Memory, Pattern) | frame(Screen) | timers
 
 // The tone RAM is missing, because the processor can only write to it.
 const readable: List<Memory> = [:tiles, :sprites]
@@ -27,6 +29,7 @@ fn list_tests() -> List<Test> {
     for pattern in Pattern.all { tests.push(:memory(memory, pattern)) }
   }
 
+  for screen in Screen.all { tests.push(:frame(screen)) }
   tests.push(:timers)
   tests
 }
@@ -35,6 +38,7 @@ fn list_tests() -> List<Test> {
 pub fn Test.command(self) -> Text {
   match self {
     :memory(memory, pattern) => "memory {memory.name} {pattern.name}"
+    :frame(screen) => "frame {screen.name}"
     :timers => "timers"
   }
 }
@@ -42,6 +46,7 @@ pub fn Test.command(self) -> Text {
 // A reading holds just what the learner is shown.
 pub type Reading =
   | bytes(Pattern, List<u8>)  // what was read back from each address
+  | picture(List<u8>)         // each pixel's color
   | rates(List<Int>)          // each timer's ticks in a second
 
 pub fn run(switched_on: Board, test: Test) -> Reading {
@@ -50,6 +55,10 @@ pub fn run(switched_on: Board, test: Test) -> Reading {
     :memory(memory, pattern) => {
       board.load(memory, List.filled_by(256, address => pattern.byte_at(u8(address))))
       :bytes(pattern, List.filled_by(256, address => board.read_back(memory, u8(address))))
+    }
+    :frame(screen) => {
+      screens.load(edit board, screen)
+      :picture(video.draw(board))
     }
     :timers => :rates(Timer.all.map(timer => board.count_ticks(timer, clock_hz)))
   }

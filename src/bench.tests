@@ -19,3 +19,16 @@ test "a fault in the bus buffer spoils both memories, and one in a RAM only its 
   expect run(broken("U1 D0 low"), test) != run(Board.good(), test)
   expect run(broken("U2 D0 low"), test) == run(Board.good(), test)
 }
+
+test "a stopped video timer shows only in the later frame" {
+  board = broken(each("U8 frame", "U8 blink"))
+  for screen in Screen.all {
+    expect (run(board, :frame(screen)) != run(Board.good(), :frame(screen))) == (screen == :later)
+  }
+}
+
+test "joined lines in the tile latch repeat columns" {
+  :picture(good) = run(Board.good(), :frame(:columns)) else panic("not a picture")
+  :picture(bad) = run(broken("U3 A0 A1"), :frame(:columns)) else panic("not a picture")
+  expect bad[..16] == concat([good[..4], good[..4], good[..4], good[12..16]])
+}

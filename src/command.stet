@@ -13,6 +13,11 @@ pub table Mistake | advice: Str {
 
 pub const help = """
   Tests
+    frame game          look at the game's opening picture
+    frame later         the same, half a second later
+    frame columns       a test card with each tile's column number
+    frame rows          a test card with each tile's row number
+    frame sprites       a test card with all 16 sprites, numbered
     memory RAM PATTERN  write a pattern to a RAM and read it back
                         RAM: tiles, sprites   PATTERN: zeros, ones, checker, address
     timers              count each timer's ticks
@@ -39,7 +44,7 @@ pub fn parse(line: Str) -> Command {
       on = words.find("on") else fail Mistake.incomplete_try
       :run_with(parse_fault(words[1..on]), parse_test(words[on + 1..]))
     }
-    ["memory" | "timers", ..] => :run(parse_test(words))
+    ["memory" | "frame" | "timers", ..] => :run(parse_test(words))
     else => fail Mistake.unknown_command
   }
 }

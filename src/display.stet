@@ -2,10 +2,14 @@
 import ./bench { Pattern, Reading }
 import ./board { clock_hz }
 import ./faults { Timer }
+import ./video { Color, height, width }
 
-pub fn show(reading: Reading) -> Text {
+pub type Style = color | plain
+
+pub fn show(reading: Reading, style: Style) -> Text {
   match reading {
     :bytes(pattern, bytes) => show_bytes(pattern, bytes)
+    :picture(pixels) => if style == :color { color_picture(pixels) } else { plain_picture(pixels) }
     :rates(rates) => show_rates(rates)
   }
 }
@@ -34,6 +38,41 @@ fn show_bytes(pattern: Pattern, bytes: [u8]) -> Text {
   heading = "Wrote {what_was_written(pattern)}."
   if wrong == 0 { return "{heading} All {bytes.size} bytes read back right.\n" }
   "{heading} {wrong} of {bytes.size} bytes read back wrong:\n{grid}\n"
+}
+
+// Each character is two pixels: an upper half block in one color, on a background of the other.
+fn color_picture(pixels: [u8]) -> Text {
+  var text = ""
+  for y in 0..height by 2 {
+    text.add("  ")
+    var current: (u8, u8)? = none
+    for x in 0..width {
+      pair = (pixels[y * width + x], pixels[(y + 1) * width + x])
+      if current != pair {
+        text.add(
+          "\u{1b}[38;5;{Color.all[pair.0].terminal_code};48;5;{Color.all[pair.1].terminal_code}m"
+        )
+        current = pair
+      }
+
+      text.add("▀")
+    }
+
+    text.add("\u{1b}[0m\n")
+  }
+
+  text
+}
+
+fn plain_picture(pixels: [u8]) -> Text {
+  var text = ""
+  for row in pixels.chunks(width) {
+    text.add("  |")
+    for pixel in row { text.add(Color.all[pixel].symbol) }
+    text.add("|\n")
+  }
+
+  text
 }
 
 fn show_rates(rates: [Int]) -> Text {

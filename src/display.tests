@@ -2,12 +2,12 @@ import ./board { Board }
 import ./helpers { broken }
 
 test "a pattern that passes takes one line" {
-  expect show(bench.run(Board.good(), :memory(:tiles, :ones)))
+  expect show(bench.run(Board.good(), :memory(:tiles, :ones)), :plain)
     == "Wrote ff to every address. All 256 bytes read back right.\n"
 }
 
 test "a pattern that fails shows each wrong byte at its address" {
-  lines = show(bench.run(broken("U2 A0 A4"), :memory(:tiles, :address))).lines()
+  lines = show(bench.run(broken("U2 A0 A4"), :memory(:tiles, :address)), :plain).lines()
   expect lines.size == 18
   expect lines[..4] == [
     "Wrote each address to itself. 128 of 256 bytes read back wrong:",
@@ -18,9 +18,30 @@ test "a pattern that fails shows each wrong byte at its address" {
 }
 
 test "a timer's rate is shown beside its rating" {
-  expect show(bench.run(broken("U8 blink"), :timers)).lines()[..3] == [
+  expect show(bench.run(broken("U8 blink"), :timers), :plain).lines()[..3] == [
     "  timer      ticks a second   rated",
     "  U8 frame               32      32",
     "  U8 blink                0       2",
+  ]
+}
+
+test "a picture in color has two pixels to a character" {
+  var pixels = List.filled(width * height, u8(0))
+  pixels[width + 1] = 7
+  lines = show(:picture(pixels), :color).lines()
+  black = "\u{1b}[38;5;16;48;5;16m"
+  expect lines.size == height / 2
+  expect lines[0] == "  {black}▀\u{1b}[38;5;16;48;5;231m▀{black}{"▀".repeat(width - 2)}\u{1b}[0m"
+}
+
+test "a plain picture has a character for each pixel" {
+  lines = show(bench.run(Board.good(), :frame(:columns)), :plain).lines()
+  expect lines.size == height
+  expect lines[..5] == [
+    "  |###  #  ### ### # # ### ### ### ### ###  #  ##   ## ##  ### ### |",
+    "  |# # ##    #   # # # #   #     # # # # # # # # # #   # # #   #   |",
+    "  |# #  #  ###  ## ### ### ###   # ### ### ### ##  #   # # ##  ##  |",
+    "  |# #  #  #     #   #   # # #   # # #   # # # # # #   # # #   #   |",
+    "  |### ### ### ###   # ### ###   # ### ### # # ##   ## ##  ### #   |",
   ]
 }

@@ -4,8 +4,8 @@ import ./job { fault_for }
 
 fn with_tool(scene: fn()) { scenarios.run(main, autostart: false, scene) }
 
-const greeting =
-  "Job 7: a Night Moth board has come in with one fault.\n" + "Type `help` for the commands.\n"
+const greeting = "Job 7: a Night Moth board has come in with one fault.\n"
+  + "Start with `frame game`, or type `help` for the commands.\n"
 
 test "leaving keeps the fault secret" with scenarios {
   input = each("", "quit\ngive up\n")
@@ -34,4 +34,18 @@ test "a job that's picked at random can be had again by its number" with scenari
 
 test "a bad option is refused" with scenarios {
   with_tool(() => { expect run_command("--job seven").exit_code == 2 })
+}
+
+test "pictures are in color on a terminal, unless that's turned off" with scenarios {
+  (arguments, has_terminal, is_color) = each(
+    ("", true, true),
+    ("", false, false),
+    ("NO_COLOR=1", true, false),
+    ("--style plain", true, false),
+    ("--style color", false, true),
+  )
+  with_tool(() => {
+    result = run_command(arguments, input: "frame game\nquit\n", has_terminal: has_terminal)
+    expect result.exit_code == 0 and result.stdout.contains("\u{1b}[38;5;") == is_color
+  })
 }

@@ -2,20 +2,20 @@
 import ./bench { Test }
 import ./board { Board }
 import ./command
-import ./display
+import ./display { Style }
 import ./job { Job, symptom }
 
-pub type Session { job_number: Int, job: Job }
+pub type Session { job_number: Int, job: Job, style: Style }
 
 pub data Reply { text: Text, is_last: Bool = false }
 
-pub fn Session.new(job_number: Int) -> Session {
-  Session { job_number, job: Job.new(job.fault_for(job_number)) }
+pub fn Session.new(job_number: Int, style: Style) -> Session {
+  Session { job_number, job: Job.new(job.fault_for(job_number)), style }
 }
 
 pub fn Session.greeting(self) -> Text {
   "Job {@job_number}: a Night Moth board has come in with one fault.\n"
-    + "Type `help` for the commands.\n"
+    + "Start with `frame game`, or type `help` for the commands.\n"
 }
 
 pub fn Session.farewell(self) -> Text {
@@ -38,5 +38,5 @@ pub fn Session.respond(edit self, line: Str) -> Reply {
 fn Session.run(edit self, test: Test) -> Reply { @report("your board", test, @job.run(test)) }
 
 fn Session.report(self, whose: Str, test: Test, reading: bench.Reading) -> Reply {
-  Reply { text: "[{test.command()}, on {whose}]\n{display.show(reading)}" }
+  Reply { text: "[{test.command()}, on {whose}]\n{display.show(reading, @style)}" }
 }

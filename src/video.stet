@@ -14,11 +14,31 @@ pub const colors_start = 0x80
 pub const sprites_start = 0x80
 pub const sprite_count = 16
 
+// A color is shown as one of the terminal's 256 colors, or else as a character.
+pub table Color | terminal_code: Int | symbol: Str {
+  black         | 16                 | " "
+  navy          | 17                 | "."
+  plum          | 53                 | ":"
+  forest        | 22                 | ","
+  brown         | 130                | "="
+  slate         | 240                | "-"
+  silver        | 250                | "+"
+  white         | 231                | "#"
+  red           | 160                | "%"
+  orange        | 208                | "&"
+  yellow        | 226                | "@"
+  green         | 40                 | "x"
+  blue          | 39                 | "o"
+  lavender      | 103                | "~"
+  pink          | 211                | "*"
+  peach         | 223                | "$"
+}
+
 // The low six bits of a tile's code choose its glyph.
 const upside_down: u8 = 0x40
 const inverse: u8 = 0x80
 
-// Returns a color from 0 to 15 for each pixel, row by row.
+// Returns the number of a Color for each pixel, row by row.
 pub fn draw(board: Board) -> List<u8> {
   var pixels = List.filled(width * height, u8(0))
   for cell in 0..columns * rows { draw_tile(board, cell, edit pixels) }
