@@ -3,6 +3,7 @@
 import ./board { Board, Memory, clock_hz }
 import ./faults { Timer }
 import ./screens { Screen }
+import ./tone { Melody, Note }
 import ./video
 
 pub type Pattern = zeros | ones | checker | address
@@ -16,7 +17,7 @@ pub fn Pattern.byte_at(self, address: u8) -> u8 {
   }
 }
 
-pub type Test = memory(Memory, Pattern) | frame(Screen) | timers
+pub type Test = memory(Memory, Pattern) | frame(Screen) | sound(Melody) | timers
 
 // The tone RAM is missing, because the processor can only write to it.
 const readable: List<Memory> = [:tiles, :sprites]
@@ -30,6 +31,7 @@ fn list_tests() -> List<Test> {
   }
 
   for screen in Screen.all { tests.push(:frame(screen)) }
+  for melody in Melody.all { tests.push(:sound(melody)) }
   tests.push(:timers)
   tests
 }
@@ -39,15 +41,17 @@ pub fn Test.command(self) -> Text {
   match self {
     :memory(memory, pattern) => "memory {memory.name} {pattern.name}"
     :frame(screen) => "frame {screen.name}"
+    :sound(melody) => "sound {melody.name}"
     :timers => "timers"
   }
 }
 
 // A reading holds just what the learner is shown.
 pub type Reading =
-  | bytes(Pattern, List<u8>)  // what was read back from each address
-  | picture(List<u8>)         // each pixel's color
-  | rates(List<Int>)          // each timer's ticks in a second
+  | bytes(Pattern, List<u8>)   // what was read back from each address
+  | picture(List<u8>)          // each pixel's color
+  | notes(Melody, List<Note>)  // what the meter heard in each beat
+  | rates(List<Int>)           // each timer's ticks in a second
 
 pub fn run(switched_on: Board, test: Test) -> Reading {
   var board = copy switched_on
@@ -60,6 +64,14 @@ pub fn run(switched_on: Board, test: Test) -> Reading {
       screens.load(edit board, screen)
       :picture(video.draw(board))
     }
+    :sound(melody) => :notes(melody, tone.measure(record(board, melody)))
     :timers => :rates(Timer.all.map(timer => board.count_ticks(timer, clock_hz)))
   }
+}
+
+// Returns what comes out of the speaker in a sound test.
+pub fn record(switched_on: Board, melody: Melody) -> List<u8> {
+  var board = copy switched_on
+  board.load(:tone, melody.score())
+  tone.play(board)
 }

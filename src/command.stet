@@ -18,6 +18,8 @@ pub const help = """
     frame columns       a test card with each tile's column number
     frame rows          a test card with each tile's row number
     frame sprites       a test card with all 16 sprites, numbered
+    sound tune          measure each note of the game's jingle
+    sound scale         measure 16 notes that rise in even steps
     memory RAM PATTERN  write a pattern to a RAM and read it back
                         RAM: tiles, sprites   PATTERN: zeros, ones, checker, address
     timers              count each timer's ticks
@@ -44,7 +46,7 @@ pub fn parse(line: Str) -> Command {
       on = words.find("on") else fail Mistake.incomplete_try
       :run_with(parse_fault(words[1..on]), parse_test(words[on + 1..]))
     }
-    ["memory" | "frame" | "timers", ..] => :run(parse_test(words))
+    ["memory" | "frame" | "sound" | "timers", ..] => :run(parse_test(words))
     else => fail Mistake.unknown_command
   }
 }

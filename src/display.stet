@@ -2,6 +2,7 @@
 import ./bench { Pattern, Reading }
 import ./board { clock_hz }
 import ./faults { Timer }
+import ./tone { Melody, Note, hz_step }
 import ./video { Color, height, width }
 
 pub type Style = color | plain
@@ -10,6 +11,7 @@ pub fn show(reading: Reading, style: Style) -> Text {
   match reading {
     :bytes(pattern, bytes) => show_bytes(pattern, bytes)
     :picture(pixels) => if style == :color { color_picture(pixels) } else { plain_picture(pixels) }
+    :notes(melody, notes) => show_notes(melody, notes)
     :rates(rates) => show_rates(rates)
   }
 }
@@ -75,11 +77,36 @@ fn plain_picture(pixels: [u8]) -> Text {
   text
 }
 
+const chart_width = 32
+
+// Shows what was written beside what was heard, with a chart of both pitches.
+fn show_notes(melody: Melody, notes: [Note]) -> Text {
+  score = melody.score()
+  var text = "          written           heard          pitch (o written, # heard)\n"
+  text.add("  beat    Hz  loud     Hz  loud  fades to\n")
+  for beat, note in notes {
+    written_hz = hz_step * score[2 * beat]
+    var chart = List.filled(chart_width, u8(' '))
+    chart[chart_column(written_hz)] = 'o'
+    if note.hz > 0 { chart[chart_column(note.hz)] = '#' }
+
+    text.add("{cell(beat, 6)}{cell(written_hz, 6)}{cell(score[2 * beat + 1], 6)}")
+    text.add("{cell(note.hz, 7)}{cell(note.loudness, 6)}{cell(note.fades_to, 10)}")
+    text.add("  |{chart.utf8_lossy()}|\n")
+  }
+
+  text
+}
+
+fn chart_column(hz: Int) -> Int { hz * chart_width / (256 * hz_step) }
+
+fn cell(number: Int, size: Size) -> Text { "{number}".pad_start(size) }
+
 fn show_rates(rates: [Int]) -> Text {
   var text = "  timer      ticks a second   rated\n"
   for index, timer in Timer.all {
-    measured = "{rates[index]}".pad_start(17)
-    rated = "{clock_hz / timer.period}".pad_start(8)
+    measured = cell(rates[index], 17)
+    rated = cell(clock_hz / timer.period, 8)
     text.add("  {timer.chip.label} {timer.name.pad_end(5)}{measured}{rated}\n")
   }
 

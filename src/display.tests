@@ -45,3 +45,9 @@ test "a plain picture has a character for each pixel" {
     "  |### ### ### ###   # ### ###   # ### ### # # ##   ## ##  ### #   |",
   ]
 }
+
+test "a sound shows what was written beside what was heard" {
+  lines = show(bench.run(broken("U7 D6 high"), :sound(:scale)), :plain).lines()
+  expect lines.size == 18
+  expect lines[2] == "     0   120   255    632   255       103  | o       #                      |"
+}
