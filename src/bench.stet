@@ -1,7 +1,7 @@
 // The tests that the bench can run. Each starts from a board that was just switched on, so a board
 // always gives the same reading for a test.
 import ./board { Board, Memory, clock_hz }
-import ./faults { Timer }
+import ./faults { Fault, Timer }
 import ./screens { Screen }
 import ./tone { Melody, Note }
 import ./video
@@ -68,6 +68,9 @@ pub fn run(switched_on: Board, test: Test) -> Reading {
     :timers => :rates(Timer.all.map(timer => board.count_ticks(timer, clock_hz)))
   }
 }
+
+// Runs a test on a board that has this fault.
+pub fn symptom(fault: Fault, test: Test) -> Reading { run(Board.with_fault(fault), test) }
 
 // Returns what comes out of the speaker in a sound test.
 pub fn record(switched_on: Board, melody: Melody) -> List<u8> {

@@ -2,7 +2,15 @@
 import ./bench { Test, all_tests }
 import ./faults { Fault }
 
-pub type Command = run(Test) | run_good(Test) | run_with(Fault, Test) | help | give_up | quit
+pub type Command =
+  | run(Test)
+  | run_good(Test)
+  | run_with(Fault, Test)
+  | hint
+  | suspects
+  | help
+  | give_up
+  | quit
 
 pub table Mistake | advice: Str {
   unknown_command | "That isn't a command. Type `help` for the list."
@@ -26,6 +34,9 @@ pub const help = """
   For comparison
     good TEST           run a test on a good board
     try FAULT on TEST   run it on a board with a fault that you name
+  When you're stuck
+    hint                suggest the most revealing next test
+    suspects            list the faults that fit your readings
   Other
     give up             be told the fault
     quit                leave without being told
@@ -38,6 +49,8 @@ pub fn parse(line: Str) -> Command {
   lowered = line.lower_ascii()
   words = lowered.words().list()
   match words[..] {
+    ["hint"] => :hint
+    ["suspects"] => :suspects
     ["help"] | ["?"] => :help
     ["give", "up"] => :give_up
     ["quit"] | ["exit"] => :quit

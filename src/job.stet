@@ -1,13 +1,19 @@
 // One repair job. The fault is private to this module, so the rest of the program can learn about
 // it only as the learner does.
 import random
-import ./bench { Reading, Test }
+import ./bench { Reading, Test, symptom }
 import ./board { Board }
-import ./faults { Fault, Part }
+import ./faults { Fault, Part, catalog }
 
-pub type Job { fault: Fault }
+// The candidates are the faults that fit everything that the learner has seen.
+pub type Job { fault: Fault, pub readonly candidates: List<Fault> }
+  claim @candidates.has(@fault)
 
-pub fn Job.new(fault: Fault) -> Job { Job { fault } }
+pub fn Job.new(fault: Fault) -> Job {
+  require catalog.has(fault)
+
+  Job { fault, candidates: catalog }
+}
 
 // Picks the part first, since otherwise the timer chips, with so few faults, would hardly come up.
 pub fn fault_for(job_number: Int) -> Fault {
@@ -16,9 +22,15 @@ pub fn fault_for(job_number: Int) -> Fault {
   rng.choice(part.faults()) else panic("every part can fail")
 }
 
-// Runs a test on the board that has this fault.
-pub fn symptom(fault: Fault, test: Test) -> Reading { bench.run(Board.with_fault(fault), test) }
+// Runs a test on the faulty board, and then on each candidate, to see which of them still fit.
+pub fn Job.run(edit self, test: Test) -> Reading {
+  claim @fault == old @fault
+  claim result == bench.run(Board.with_fault(@fault), test)
+  claim @candidates == (old @candidates).filter(candidate => symptom(candidate, test) == result)
 
-pub fn Job.run(self, test: Test) -> Reading { symptom(@fault, test) }
+  reading = symptom(@fault, test)
+  @candidates.retain(candidate => symptom(candidate, test) == reading)
+  reading
+}
 
 pub fn Job.give_up(self) -> Fault { @fault }

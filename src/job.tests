@@ -1,5 +1,15 @@
-import ./faults { catalog }
+import ./helpers { fault_named }
 
 test "some job has each fault, and no job has any other" {
   expect Set.of(List.filled_by(10_000, number => fault_for(number))) == Set.of(catalog)
+}
+
+fn codes(job: Job) -> List<Text> { job.candidates.map(fault => fault.code()) }
+
+test "each test narrows the candidates, even one that passes" {
+  var job = Job.new(fault_named("U2 D3 high"))
+  _ = job.run(:memory(:tiles, :zeros))
+  expect codes(job) == ["U1 D3 high", "U2 D3 high"]
+  _ = job.run(:memory(:sprites, :zeros))
+  expect codes(job) == ["U2 D3 high"]
 }

@@ -1,9 +1,11 @@
 // The conversation at the bench: a line goes in, and a reply comes out.
-import ./bench { Test }
+import ./advice
+import ./bench { Test, symptom }
 import ./board { Board }
 import ./command
 import ./display { Style }
-import ./job { Job, symptom }
+import ./faults { Part }
+import ./job { Job }
 
 pub type Session { job_number: Int, job: Job, style: Style }
 
@@ -29,13 +31,55 @@ pub fn Session.respond(edit self, line: Str) -> Reply {
     :run(test) => @run(test)
     :run_good(test) => @report("a good board", test, bench.run(Board.good(), test))
     :run_with(fault, test) => @report("a board with {fault.code()}", test, symptom(fault, test))
+    :hint => @hint()
+    :suspects => @suspects()
     :help => Reply { text: command.help }
     :give_up => Reply { text: "The fault: {@job.give_up().description()}.\n", is_last: true }
     :quit => Reply { text: @farewell(), is_last: true }
   }
 }
 
-fn Session.run(edit self, test: Test) -> Reply { @report("your board", test, @job.run(test)) }
+fn Session.run(edit self, test: Test) -> Reply {
+  reading = @job.run(test)
+  var reply = @report("your board", test, reading)
+  is_normal = reading == bench.run(Board.good(), test)
+  reply.text.add(
+    "{if is_normal { "Same as" } else { "Differs from" }} a good board. {@progress()}\n"
+  )
+  reply
+}
+
+fn Session.progress(self) -> Text {
+  "{@job.candidates.size.with_noun("candidate is", "candidates are")} left."
+}
+
+fn Session.hint(edit self) -> Reply {
+  test = advice.suggest(@job.candidates) else return Reply {
+    text: "No test can narrow it down further. To see what your readings point to, type `suspects`.\n",
+  }
+
+  groups = advice.group_sizes(@job.candidates, test)
+  largest = groups.max() else panic("a suggested test has candidates to separate")
+  Reply {
+    text: "Try `{test.command()}`. The {@job.candidates.size} candidates give {groups.size} different "
+      + "readings,\nso it will leave at most {largest}.\n",
+  }
+}
+
+// A part with more candidates than this has them counted and not listed, to fit on a line.
+const most_listed = 4
+
+fn Session.suspects(edit self) -> Reply {
+  var text = "{@progress()}\n"
+  for part in Part.all {
+    codes = @job.candidates.filter(fault => fault.part == part).map(fault => fault.code())
+    if codes.is_empty() { continue }
+    list = if codes.size <= most_listed { codes.join(", ") } else { "{codes.size} faults" }
+    text.add("  {part.label} {part.title.pad_end(13)} {list}\n")
+  }
+
+  Reply { text }
+}
 
 fn Session.report(self, whose: Str, test: Test, reading: bench.Reading) -> Reply {
   Reply { text: "[{test.command()}, on {whose}]\n{display.show(reading, @style)}" }

@@ -1,0 +1,32 @@
+import ./helpers { fault_named }
+
+fn session_with(code: Str) -> Session {
+  Session { ..Session.new(1, :plain), job: Job.new(fault_named(code)) }
+}
+
+fn Session.say(edit self, line: Str) -> Text { @respond(line).text }
+
+test "a reading says how many candidates are left, and `suspects` lists them" {
+  var session = session_with("U2 D3 high")
+  expect session.say("timers").ends_with("Same as a good board. 272 candidates are left.\n")
+  expect session.say("suspects").lines()[1] == "  U1 bus buffer    44 faults"
+  expect session.say("memory tiles zeros")
+    .ends_with("Differs from a good board. 2 candidates are left.\n")
+  expect session.say("suspects").lines()[1..]
+    == ["  U1 bus buffer    U1 D3 high", "  U2 tile RAM      U2 D3 high"]
+}
+
+test "a hint names a test until none would help" {
+  var session = session_with("U2 D3 high")
+  _ = session.say("memory tiles zeros")
+  expect session.say("hint")
+    == "Try `memory sprites zeros`. The 2 candidates give 2 different readings,\nso it will leave at most 1.\n"
+  _ = session.say("memory sprites zeros")
+  expect session.say("hint").starts_with("No test can narrow it down further.")
+}
+
+test "looking at other boards rules nothing out" {
+  var session = session_with("U2 D3 high")
+  _ = session.say(each("good frame game", "try U2 D3 high on frame game"))
+  expect session.job.candidates == faults.catalog
+}
