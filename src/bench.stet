@@ -78,3 +78,8 @@ pub fn record(switched_on: Board, melody: Melody) -> List<u8> {
   board.load(:tone, melody.score())
   tone.play(board)
 }
+
+// Faults that look alike count as the same answer.
+pub fn look_alike(one: Fault, other: Fault) -> Bool {
+  all_tests.all(test => symptom(one, test) == symptom(other, test))
+}

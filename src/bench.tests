@@ -1,3 +1,4 @@
+import ./faults { catalog }
 import ./helpers { broken }
 
 test "a stuck bit shows only in a pattern that drives it the other way" {
@@ -31,4 +32,18 @@ test "joined lines in the tile latch repeat columns" {
   :picture(good) = run(Board.good(), :frame(:columns)) else panic("not a picture")
   :picture(bad) = run(broken("U3 A0 A1"), :frame(:columns)) else panic("not a picture")
   expect bad[..16] == concat([good[..4], good[..4], good[..4], good[12..16]])
+}
+
+fn all_readings(board: Board) -> List<Reading> { all_tests.map(test => run(board, test)) }
+
+test "every fault shows, and only the tone unit's stuck bits look alike" {
+  groups = catalog.group_by(fault => all_readings(Board.with_fault(fault)))
+  expect not groups.has(all_readings(Board.good()))
+
+  alike = groups.values().filter(group => group.size > 1)
+  expect alike.size == 16
+  for group in alike {
+    expect group.map(fault => fault.part) == [:tone_ram, :tone_latch]
+    expect group[0].defect is :stuck(_, _) and group[0].defect == group[1].defect
+  }
 }

@@ -6,6 +6,7 @@ pub type Command =
   | run(Test)
   | run_good(Test)
   | run_with(Fault, Test)
+  | answer(Fault)
   | hint
   | suspects
   | help
@@ -31,6 +32,8 @@ pub const help = """
     memory RAM PATTERN  write a pattern to a RAM and read it back
                         RAM: tiles, sprites   PATTERN: zeros, ones, checker, address
     timers              count each timer's ticks
+  Repair
+    answer FAULT        name the fault, and hear whether you're right
   For comparison
     good TEST           run a test on a good board
     try FAULT on TEST   run it on a board with a fault that you name
@@ -54,6 +57,7 @@ pub fn parse(line: Str) -> Command {
     ["help"] | ["?"] => :help
     ["give", "up"] => :give_up
     ["quit"] | ["exit"] => :quit
+    ["answer", ..] => :answer(parse_fault(words[1..]))
     ["good", ..] => :run_good(parse_test(words[1..]))
     ["try", ..] => {
       on = words.find("on") else fail Mistake.incomplete_try

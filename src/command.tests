@@ -17,6 +17,8 @@ test "a mistake is named" {
   expect parse(
     each("good", "memory tiles", "memory tone ones", "try U8 frame on")
   ) fails :unknown_test
-  expect parse(each("try on timers", "try U2 D9 low on timers")) fails :unknown_fault
+  expect parse(
+    each("answer", "answer U2", "try on timers", "try U2 D9 low on timers")
+  ) fails :unknown_fault
   expect parse("try U8 frame timers") fails :incomplete_try
 }

@@ -1,7 +1,7 @@
 // One repair job. The fault is private to this module, so the rest of the program can learn about
 // it only as the learner does.
 import random
-import ./bench { Reading, Test, symptom }
+import ./bench { Reading, Test, all_tests, look_alike, symptom }
 import ./board { Board }
 import ./faults { Fault, Part, catalog }
 
@@ -31,6 +31,19 @@ pub fn Job.run(edit self, test: Test) -> Reading {
   reading = symptom(@fault, test)
   @candidates.retain(candidate => symptom(candidate, test) == reading)
   reading
+}
+
+// Returns whether the answer is right. Either way, that's evidence too.
+pub fn Job.answer(edit self, guess: Fault) -> Bool {
+  claim @fault == old @fault
+  claim result == every test in all_tests { symptom(guess, test) == symptom(@fault, test) }
+
+  // Naming the planted fault is never marked wrong.
+  claim if guess == @fault { result }
+
+  is_right = look_alike(guess, @fault)
+  @candidates.retain(candidate => look_alike(guess, candidate) == is_right)
+  is_right
 }
 
 pub fn Job.give_up(self) -> Fault { @fault }

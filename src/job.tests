@@ -13,3 +13,10 @@ test "each test narrows the candidates, even one that passes" {
   _ = job.run(:memory(:sprites, :zeros))
   expect codes(job) == ["U2 D3 high"]
 }
+
+test "a wrong answer rules out that fault, and those that look like it" {
+  var job = Job.new(fault_named("U9 fade"))
+  expect not job.answer(fault_named("U6 D1 low"))
+  expect catalog.filter(fault => not job.candidates.has(fault)).map(fault => fault.code())
+    == ["U6 D1 low", "U7 D1 low"]
+}

@@ -1,13 +1,13 @@
 // The conversation at the bench: a line goes in, and a reply comes out.
 import ./advice
-import ./bench { Test, symptom }
+import ./bench { Reading, Test, look_alike, symptom }
 import ./board { Board }
 import ./command
 import ./display { Style }
-import ./faults { Part }
+import ./faults { Fault, Part, catalog }
 import ./job { Job }
 
-pub type Session { job_number: Int, job: Job, style: Style }
+pub type Session { job_number: Int, job: Job, style: Style, seen: List<(Test, Reading)> = [] }
 
 pub data Reply { text: Text, is_last: Bool = false }
 
@@ -31,16 +31,18 @@ pub fn Session.respond(edit self, line: Str) -> Reply {
     :run(test) => @run(test)
     :run_good(test) => @report("a good board", test, bench.run(Board.good(), test))
     :run_with(fault, test) => @report("a board with {fault.code()}", test, symptom(fault, test))
+    :answer(guess) => @answer(guess)
     :hint => @hint()
     :suspects => @suspects()
     :help => Reply { text: command.help }
-    :give_up => Reply { text: "The fault: {@job.give_up().description()}.\n", is_last: true }
+    :give_up => Reply { text: explain(@job.give_up()), is_last: true }
     :quit => Reply { text: @farewell(), is_last: true }
   }
 }
 
 fn Session.run(edit self, test: Test) -> Reply {
   reading = @job.run(test)
+  @seen.push((test, reading))
   var reply = @report("your board", test, reading)
   is_normal = reading == bench.run(Board.good(), test)
   reply.text.add(
@@ -50,7 +52,34 @@ fn Session.run(edit self, test: Test) -> Reply {
 }
 
 fn Session.progress(self) -> Text {
-  "{@job.candidates.size.with_noun("candidate is", "candidates are")} left."
+  candidates = @job.candidates
+  if candidates.size == 1 { return "1 candidate is left." }
+  if candidates.all(candidate => look_alike(candidate, candidates[0])) {
+    return "{candidates.size} candidates are left, and they're the same answer."
+  }
+
+  "{candidates.size} candidates are left."
+}
+
+fn Session.answer(edit self, guess: Fault) -> Reply {
+  if @job.answer(guess) { return Reply { text: "Right! {explain(guess)}" } }
+  reason = match @seen.first_where(((test, reading)) => symptom(guess, test) != reading) {
+    some((test, _)) => "Compare your reading with `try {guess.code()} on {test.command()}`."
+    none => "None of the tests that you've run would show the difference."
+  }
+
+  Reply { text: "No. {@progress()}\n{reason}\n" }
+}
+
+fn explain(fault: Fault) -> Text {
+  var text = "The fault: {fault.description()}.\n"
+  for other in catalog {
+    if other != fault and look_alike(other, fault) {
+      text.add("No test can tell that from {other.code()}, so they're the same answer.\n")
+    }
+  }
+
+  text
 }
 
 fn Session.hint(edit self) -> Reply {
@@ -81,6 +110,6 @@ fn Session.suspects(edit self) -> Reply {
   Reply { text }
 }
 
-fn Session.report(self, whose: Str, test: Test, reading: bench.Reading) -> Reply {
+fn Session.report(self, whose: Str, test: Test, reading: Reading) -> Reply {
   Reply { text: "[{test.command()}, on {whose}]\n{display.show(reading, @style)}" }
 }

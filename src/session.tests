@@ -30,3 +30,27 @@ test "looking at other boards rules nothing out" {
   _ = session.say(each("good frame game", "try U2 D3 high on frame game"))
   expect session.job.candidates == faults.catalog
 }
+
+test "a fault that no test tells from the real one is the same answer" {
+  var session = session_with(each("U6 D2 high", "U7 D2 high"))
+  expect session.say("sound scale").ends_with("3 candidates are left.\n")  // U1 sounds the same.
+  expect session.say("memory tiles zeros")
+    .ends_with("2 candidates are left, and they're the same answer.\n")
+  expect session.say("answer U7 D2 high").lines() == [
+    "Right! The fault: data bit D2 is stuck high in U7, the tone latch.",
+    "No test can tell that from U6 D2 high, so they're the same answer.",
+  ]
+}
+
+test "a wrong answer points to the reading that contradicts it, if there's one" {
+  var session = session_with("U2 D3 high")
+  _ = session.say("timers")
+  _ = session.say("memory tiles zeros")
+  expect session.say("answer U2 D4 high").lines() == [
+    "No. 2 candidates are left.",
+    "Compare your reading with `try U2 D4 high on memory tiles zeros`.",
+  ]
+
+  expect session.say("answer U1 D3 high").lines()
+    == ["No. 1 candidate is left.", "None of the tests that you've run would show the difference."]
+}
