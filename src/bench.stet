@@ -83,3 +83,7 @@ pub fn record(switched_on: Board, melody: Melody) -> List<u8> {
 pub fn look_alike(one: Fault, other: Fault) -> Bool {
   all_tests.all(test => symptom(one, test) == symptom(other, test))
 }
+
+pub fn passes_every_test(board: Board) -> Bool {
+  all_tests.all(test => run(board, test) == run(Board.good(), test))
+}

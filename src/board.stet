@@ -83,6 +83,12 @@ pub fn Board.with_fault(fault: Fault) -> Board {
   board
 }
 
+pub fn Board.with_new_part(self, part: Part) -> Board {
+  var board = copy self
+  board.masks[Int(part)] = Masks {}
+  board
+}
+
 fn Board.masks_of(self, part: Part) -> Masks { @masks[Int(part)] }
 
 // The processor writes these bytes one at a time, from address 0 up.

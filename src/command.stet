@@ -1,12 +1,13 @@
 // What the learner can type at the prompt.
 import ./bench { Test, all_tests }
-import ./faults { Fault }
+import ./faults { Fault, Part }
 
 pub type Command =
   | run(Test)
   | run_good(Test)
   | run_with(Fault, Test)
   | answer(Fault)
+  | swap(Part)
   | hint
   | suspects
   | help
@@ -17,6 +18,7 @@ pub table Mistake | advice: Str {
   unknown_command | "That isn't a command. Type `help` for the list."
   unknown_test    | "That isn't a test. Type `help` for the list."
   unknown_fault   | "The board has no such fault. Name one like U2 D3 high, U5 A1 A4 or U9 tempo."
+  unknown_part    | "Name one part, from U1 to U9, as in `swap U4`."
   incomplete_try  | "Name a fault and a test, as in `try U2 D3 high on memory tiles zeros`."
 }
 
@@ -34,6 +36,7 @@ pub const help = """
     timers              count each timer's ticks
   Repair
     answer FAULT        name the fault, and hear whether you're right
+    swap PART           fit a new part (U1 to U9); the right one ends the job
   For comparison
     good TEST           run a test on a good board
     try FAULT on TEST   run it on a board with a fault that you name
@@ -58,6 +61,8 @@ pub fn parse(line: Str) -> Command {
     ["give", "up"] => :give_up
     ["quit"] | ["exit"] => :quit
     ["answer", ..] => :answer(parse_fault(words[1..]))
+    ["swap", label] => :swap(Part.parse(label) else fail Mistake.unknown_part)
+    ["swap", ..] => fail Mistake.unknown_part
     ["good", ..] => :run_good(parse_test(words[1..]))
     ["try", ..] => {
       on = words.find("on") else fail Mistake.incomplete_try

@@ -20,5 +20,6 @@ test "a mistake is named" {
   expect parse(
     each("answer", "answer U2", "try on timers", "try U2 D9 low on timers")
   ) fails :unknown_fault
+  expect parse(each("swap", "swap U10", "swap U1 U2")) fails :unknown_part
   expect parse("try U8 frame timers") fails :incomplete_try
 }

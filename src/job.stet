@@ -46,4 +46,19 @@ pub fn Job.answer(edit self, guess: Fault) -> Bool {
   is_right
 }
 
+pub data Repair { fault: Fault, board: Board }
+
+// Fits a new part, and runs every test to see whether that mended the board.
+pub fn Job.swap(edit self, part: Part) -> Repair? {
+  claim @fault == old @fault
+
+  is_mended = mends(part, @fault)
+  @candidates.retain(candidate => mends(part, candidate) == is_mended)
+  if is_mended { Repair { fault: @fault, board: swapped(part, @fault) } } else { none }
+}
+
+fn swapped(part: Part, fault: Fault) -> Board { Board.with_fault(fault).with_new_part(part) }
+
+fn mends(part: Part, fault: Fault) -> Bool { bench.passes_every_test(swapped(part, fault)) }
+
 pub fn Job.give_up(self) -> Fault { @fault }

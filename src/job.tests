@@ -20,3 +20,14 @@ test "a wrong answer rules out that fault, and those that look like it" {
   expect catalog.filter(fault => not job.candidates.has(fault)).map(fault => fault.code())
     == ["U6 D1 low", "U7 D1 low"]
 }
+
+test "only a new part in the faulty place mends the board" {
+  part = each(Part.all)
+  for fault in catalog { expect mends(part, fault) == (part == fault.part) }
+}
+
+test "a swap that doesn't help rules out that part" {
+  var job = Job.new(fault_named("U9 fade"))
+  expect job.swap(:tile_ram) is none
+  expect job.candidates == catalog.filter(fault => fault.part != :tile_ram)
+}

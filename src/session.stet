@@ -6,8 +6,15 @@ import ./command
 import ./display { Style }
 import ./faults { Fault, Part, catalog }
 import ./job { Job }
+import ./scorecard { Scorecard }
 
-pub type Session { job_number: Int, job: Job, style: Style, seen: List<(Test, Reading)> = [] }
+pub type Session {
+  job_number: Int,
+  job: Job,
+  style: Style,
+  seen: List<(Test, Reading)> = [],
+  card: Scorecard = Scorecard {},
+}
 
 pub data Reply { text: Text, is_last: Bool = false }
 
@@ -32,6 +39,7 @@ pub fn Session.respond(edit self, line: Str) -> Reply {
     :run_good(test) => @report("a good board", test, bench.run(Board.good(), test))
     :run_with(fault, test) => @report("a board with {fault.code()}", test, symptom(fault, test))
     :answer(guess) => @answer(guess)
+    :swap(part) => @swap(part)
     :hint => @hint()
     :suspects => @suspects()
     :help => Reply { text: command.help }
@@ -42,6 +50,7 @@ pub fn Session.respond(edit self, line: Str) -> Reply {
 
 fn Session.run(edit self, test: Test) -> Reply {
   reading = @job.run(test)
+  @card.tests += 1
   @seen.push((test, reading))
   var reply = @report("your board", test, reading)
   is_normal = reading == bench.run(Board.good(), test)
@@ -62,13 +71,35 @@ fn Session.progress(self) -> Text {
 }
 
 fn Session.answer(edit self, guess: Fault) -> Reply {
-  if @job.answer(guess) { return Reply { text: "Right! {explain(guess)}" } }
+  if @job.answer(guess) {
+    @card.is_diagnosed = true
+    return Reply { text: "Right! {explain(guess)}Now swap the part.\n" }
+  }
+
+  @card.wrong_answers += 1
   reason = match @seen.first_where(((test, reading)) => symptom(guess, test) != reading) {
     some((test, _)) => "Compare your reading with `try {guess.code()} on {test.command()}`."
     none => "None of the tests that you've run would show the difference."
   }
 
   Reply { text: "No. {@progress()}\n{reason}\n" }
+}
+
+fn Session.swap(edit self, part: Part) -> Reply {
+  if @card.needless_swaps.has(part) { return Reply { text: "{part.label} is already new.\n" } }
+  fitted = "You fit a new {part.title} at {part.label}"
+  repair = @job.swap(part) else {
+    @card.needless_swaps.push(part)
+    return Reply { text: "{fitted}, but the board still fails. {@progress()}\n" }
+  }
+
+  picture = display.show(bench.run(repair.board, :frame(:game)), @style)
+  Reply {
+    text: "{picture}{fitted}, and the board passes every test.\n"
+      + explain(repair.fault)
+      + @card.summary(repair.fault),
+    is_last: true,
+  }
 }
 
 fn explain(fault: Fault) -> Text {
@@ -87,6 +118,7 @@ fn Session.hint(edit self) -> Reply {
     text: "No test can narrow it down further. To see what your readings point to, type `suspects`.\n",
   }
 
+  @card.hints += 1
   groups = advice.group_sizes(@job.candidates, test)
   largest = groups.max() else panic("a suggested test has candidates to separate")
   Reply {
@@ -99,6 +131,7 @@ fn Session.hint(edit self) -> Reply {
 const most_listed = 4
 
 fn Session.suspects(edit self) -> Reply {
+  @card.hints += 1
   var text = "{@progress()}\n"
   for part in Part.all {
     codes = @job.candidates.filter(fault => fault.part == part).map(fault => fault.code())

@@ -39,6 +39,7 @@ test "a fault that no test tells from the real one is the same answer" {
   expect session.say("answer U7 D2 high").lines() == [
     "Right! The fault: data bit D2 is stuck high in U7, the tone latch.",
     "No test can tell that from U6 D2 high, so they're the same answer.",
+    "Now swap the part.",
   ]
 }
 
@@ -53,4 +54,25 @@ test "a wrong answer points to the reading that contradicts it, if there's one" 
 
   expect session.say("answer U1 D3 high").lines()
     == ["No. 1 candidate is left.", "None of the tests that you've run would show the difference."]
+}
+
+test "the right swap ends the job, with the mended board's picture and the scorecard" {
+  var session = session_with("U2 D3 high")
+  for line in ["frame game", "timers", "suspects", "answer U1 D3 high"] { _ = session.say(line) }
+  expect session.respond("swap U3") == Reply {
+    text: "You fit a new tile latch at U3, but the board still fails. 1 candidate is left.\n",
+  }
+
+  expect session.say("swap u3") == "U3 is already new.\n"
+  _ = session.say("answer U2 D3 high")
+
+  reply = session.respond("swap U2")
+  lines = reply.text.lines()
+  expect reply.is_last and lines[..40] == session.say("good frame game").lines()[1..]
+  expect lines[40..] == [
+    "You fit a new tile RAM at U2, and the board passes every test.",
+    "The fault: data bit D3 is stuck high in U2, the tile RAM.",
+    "2 tests, 1 hint, 1 wrong answer, 1 wasted part.",
+    "Mended, but the shop paid for good parts. Read the symptoms before you swap.",
+  ]
 }
