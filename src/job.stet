@@ -4,6 +4,7 @@ import random
 import ./bench { Reading, Test, all_tests, look_alike, symptom }
 import ./board { Board }
 import ./faults { Fault, Part, catalog }
+import ./tone { Melody }
 
 // The candidates are the faults that fit everything that the learner has seen.
 pub type Job { fault: Fault, pub readonly candidates: List<Fault> }
@@ -31,6 +32,10 @@ pub fn Job.run(edit self, test: Test) -> Reading {
   reading = symptom(@fault, test)
   @candidates.retain(candidate => symptom(candidate, test) == reading)
   reading
+}
+
+pub fn Job.record(self, melody: Melody) -> List<u8> {
+  bench.record(Board.with_fault(@fault), melody)
 }
 
 // Returns whether the answer is right. Either way, that's evidence too.

@@ -3,11 +3,13 @@ import cli
 import io
 import ./display { Style }
 import ./session { Session }
+import ./wav
 
 // Plants a fault in an arcade board, for you to find and repair. Type `help` at its prompt.
 data Options {
-  job: Int?,      // which job to work on (the same number always has the same fault)
-  style: Style?,  // how to draw pictures (in color on a terminal, unless NO_COLOR is set)
+  job: Int?,         // which job to work on (the same number always has the same fault)
+  style: Style?,     // how to draw pictures (in color on a terminal, unless NO_COLOR is set)
+  sound: cli.File?,  // save each sound test to this WAV file, in place of the one before
 }
 
 Options is cli.Cli { job as "--job NUMBER", style as "--style" }
@@ -20,22 +22,33 @@ fn default_style() -> Style {
   if Terminal.is_terminal(:output) and not wants_no_color { :color } else { :plain }
 }
 
-fn work(options: Options) {
+// Returns the exit code. A sound that can't be saved makes it 1, but doesn't end the job.
+fn work(options: Options) -> u8 {
   job_number = options.job else Random.below(random_jobs)
   var session = Session.new(job_number, options.style else default_style()), input = io.stdin()
   prompt = if Terminal.is_terminal(:input) { "bench> " } else { "" }
+  var exit_code = u8(0)
   io.write_stdout(session.greeting())
   loop {
     io.write_stdout("\n{prompt}")
-    line = input.read_line() else return io.write_stdout(session.farewell())
+    line = input.read_line() else {
+      io.write_stdout(session.farewell())
+      return exit_code
+    }
+
     reply = session.respond(line.utf8_lossy())
     io.write_stdout(reply.text)
-    if reply.is_last { return }
+    if reply.sound is some(levels) and options.sound is some(file) {
+      io.save(file.path(), wav.encode(levels)) catch e {
+        exit_code = io.report(1, "repair-bench: the sound wasn't saved: {e}")
+      }
+    }
+
+    if reply.is_last { return exit_code }
   }
 }
 
 fn main() -> u8 {
   options = cli.read<Options>("repair-bench") catch e { return cli.report(e) }
-  work(options) catch e { return io.report(1, "repair-bench: {e}") }
-  0
+  work(options) catch e { io.report(1, "repair-bench: {e}") }
 }

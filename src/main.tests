@@ -1,5 +1,8 @@
 // These tests run the real main on a simulated machine.
-import server/scenarios { CommandResult, run_command }
+import server/scenarios { CommandResult, read_file_bytes, run_command }
+import ./bench
+import ./board { Board }
+import ./helpers { broken }
 
 fn with_tool(scene: fn()) { scenarios.run(main, autostart: false, scene) }
 
@@ -47,5 +50,25 @@ test "pictures are in color on a terminal, unless that's turned off" with scenar
   with_tool(() => {
     result = run_command(arguments, input: "frame game\nquit\n", has_terminal: has_terminal)
     expect result.exit_code == 0 and result.stdout.contains("\u{1b}[38;5;") == is_color
+  })
+}
+
+test "the sound file has the latest sound, from the board that played it" with scenarios {
+  (input, board) = each(
+    ("good sound scale\nsound tune\ntimers", broken("U7 D3 high")),
+    ("sound tune\ngood sound tune", Board.good()),
+    ("try U9 tempo on sound tune", broken("U9 tempo")),
+  )
+  with_tool(() => {
+    expect run_command("--job 7 --sound out.wav", input).exit_code == 0
+    expect read_file_bytes("out.wav") == wav.encode(bench.record(board, :tune))
+  })
+}
+
+test "a sound that can't be saved is reported, and the job goes on" with scenarios {
+  with_tool(() => {
+    result = run_command("--job 7 --sound missing/out.wav", input: "sound tune\nswap U7")
+    expect result.exit_code == 1 and result.stderr.contains("the sound wasn't saved")
+    expect result.stdout.contains("the board passes every test")
   })
 }

@@ -16,7 +16,8 @@ pub type Session {
   card: Scorecard = Scorecard {},
 }
 
-pub data Reply { text: Text, is_last: Bool = false }
+// `sound` is what came out of the speaker, if the command played anything.
+pub data Reply { text: Text, sound: List<u8>? = none, is_last: Bool = false }
 
 pub fn Session.new(job_number: Int, style: Style) -> Session {
   Session { job_number, job: Job.new(job.fault_for(job_number)), style }
@@ -36,8 +37,8 @@ pub fn Session.respond(edit self, line: Str) -> Reply {
   wanted = command.parse(line) catch mistake { return Reply { text: "{mistake.advice}\n" } }
   match wanted {
     :run(test) => @run(test)
-    :run_good(test) => @report("a good board", test, bench.run(Board.good(), test))
-    :run_with(fault, test) => @report("a board with {fault.code()}", test, symptom(fault, test))
+    :run_good(test) => @compare("a good board", Board.good(), test)
+    :run_with(fault, test) => @compare("a board with {fault.code()}", Board.with_fault(fault), test)
     :answer(guess) => @answer(guess)
     :swap(part) => @swap(part)
     :hint => @hint()
@@ -53,10 +54,18 @@ fn Session.run(edit self, test: Test) -> Reply {
   @card.tests += 1
   @seen.push((test, reading))
   var reply = @report("your board", test, reading)
+  if test is :sound(melody) { reply.sound = @job.record(melody) }
   is_normal = reading == bench.run(Board.good(), test)
   reply.text.add(
     "{if is_normal { "Same as" } else { "Differs from" }} a good board. {@progress()}\n"
   )
+  reply
+}
+
+// Runs a test on some other board than the job's, so it's no evidence.
+fn Session.compare(self, whose: Str, board: Board, test: Test) -> Reply {
+  var reply = @report(whose, test, bench.run(board, test))
+  if test is :sound(melody) { reply.sound = bench.record(board, melody) }
   reply
 }
 
