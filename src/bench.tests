@@ -47,3 +47,11 @@ test "every fault shows, and only the tone unit's stuck bits look alike" {
     expect group[0].defect is :stuck(_, _) and group[0].defect == group[1].defect
   }
 }
+
+test "the address pattern names both joined lines, in the way that the manual says" {
+  for fault in catalog.filter(fault => fault.part is :bus_buffer | :tile_ram) {
+    :joined(lower, higher) = fault.defect else continue
+    :bytes(_, bytes) = symptom(fault, :memory(:tiles, :address)) else panic("not bytes")
+    expect bytes[0] == 1 << higher and bytes[1..].find(bytes[0]) == (1 << lower) - 1
+  }
+}

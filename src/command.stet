@@ -10,6 +10,7 @@ pub type Command =
   | swap(Part)
   | hint
   | suspects
+  | manual
   | help
   | give_up
   | quit
@@ -32,7 +33,8 @@ pub const help = """
     sound tune          measure each note of the game's jingle
     sound scale         measure 16 notes that rise in even steps
     memory RAM PATTERN  write a pattern to a RAM and read it back
-                        RAM: tiles, sprites   PATTERN: zeros, ones, checker, address
+                        RAM is tiles or sprites
+                        PATTERN is zeros, ones, checker or address
     timers              count each timer's ticks
   Repair
     answer FAULT        name the fault, and hear whether you're right
@@ -41,6 +43,7 @@ pub const help = """
     good TEST           run a test on a good board
     try FAULT on TEST   run it on a board with a fault that you name
   When you're stuck
+    manual              read how the board works, and what its symptoms mean
     hint                suggest the most revealing next test
     suspects            list the faults that fit your readings
   Other
@@ -57,6 +60,7 @@ pub fn parse(line: Str) -> Command {
   match words[..] {
     ["hint"] => :hint
     ["suspects"] => :suspects
+    ["manual"] => :manual
     ["help"] | ["?"] => :help
     ["give", "up"] => :give_up
     ["quit"] | ["exit"] => :quit

@@ -7,7 +7,7 @@ import ./helpers { broken }
 fn with_tool(scene: fn()) { scenarios.run(main, autostart: false, scene) }
 
 const greeting = "Job 7: a Night Moth board has come in with one fault.\n"
-  + "Start with `frame game`, or type `help` for the commands.\n"
+  + "Start with `frame game`, or type `help` or `manual`.\n"
 
 test "leaving keeps the fault secret" with scenarios {
   input = each("", "quit\ngive up\n")

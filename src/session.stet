@@ -8,6 +8,8 @@ import ./faults { Fault, Part, catalog }
 import ./job { Job }
 import ./scorecard { Scorecard }
 
+const manual: Str = embed "manual.txt"
+
 pub type Session {
   job_number: Int,
   job: Job,
@@ -25,7 +27,7 @@ pub fn Session.new(job_number: Int, style: Style) -> Session {
 
 pub fn Session.greeting(self) -> Text {
   "Job {@job_number}: a Night Moth board has come in with one fault.\n"
-    + "Start with `frame game`, or type `help` for the commands.\n"
+    + "Start with `frame game`, or type `help` or `manual`.\n"
 }
 
 pub fn Session.farewell(self) -> Text {
@@ -43,6 +45,7 @@ pub fn Session.respond(edit self, line: Str) -> Reply {
     :swap(part) => @swap(part)
     :hint => @hint()
     :suspects => @suspects()
+    :manual => Reply { text: manual }
     :help => Reply { text: command.help }
     :give_up => Reply { text: explain(@job.give_up()), is_last: true }
     :quit => Reply { text: @farewell(), is_last: true }
@@ -56,9 +59,8 @@ fn Session.run(edit self, test: Test) -> Reply {
   var reply = @report("your board", test, reading)
   if test is :sound(melody) { reply.sound = @job.record(melody) }
   is_normal = reading == bench.run(Board.good(), test)
-  reply.text.add(
-    "{if is_normal { "Same as" } else { "Differs from" }} a good board. {@progress()}\n"
-  )
+  comparison = if is_normal { "Same as a good board." } else { "Differs from a good board." }
+  reply.text.add("{comparison} {@progress()}\n")
   reply
 }
 
@@ -124,7 +126,7 @@ fn explain(fault: Fault) -> Text {
 
 fn Session.hint(edit self) -> Reply {
   test = advice.suggest(@job.candidates) else return Reply {
-    text: "No test can narrow it down further. To see what your readings point to, type `suspects`.\n",
+    text: "No test can narrow it down further. Type `suspects` to see what's left.\n",
   }
 
   @card.hints += 1

@@ -76,3 +76,19 @@ test "the right swap ends the job, with the mended board's picture and the score
     "Mended, but the shop paid for good parts. Read the symptoms before you swap.",
   ]
 }
+
+test "the manual names every part and timer" {
+  var session = session_with("U8 frame")
+  text = session.say("manual")
+  expect Part.all.all(part => text.contains(part.label))
+  expect faults.Timer.all.all(timer => text.contains(timer.name))
+}
+
+test "the longer replies fit a terminal of 80 columns" {
+  var session = session_with("U7 D0 low")
+  for line in [
+    "help", "manual", "hint", "suspects", "sound tune", "sound scale", "hint", "swap U7",
+  ] {
+    expect session.say(line).lines().all(shown => shown.size <= 80)
+  }
+}

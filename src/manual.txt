@@ -1,0 +1,41 @@
+NIGHT MOTH SERVICE MANUAL
+
+                         +<-> U2 tile RAM   --> U3 tile latch   --+
+                         |                                        +--> picture
+  processor <-> U1 bus <-+<-> U4 sprite RAM --> U5 sprite latch --+
+                buffer   |
+                         +--> U6 tone RAM   --> U7 tone latch   -----> sound
+
+  U8 video timers  frame moves the sprites, and blink changes the bottom line
+  U9 tone timers   pitch drives the wave, fade quiets it, tempo changes note
+
+U1 to U7 carry data bits D0 to D7, worth 01 02 04 08 10 20 40 80 in hex, and
+address lines A0 to A7, worth the same. U6 and U7 have only A0 to A4.
+
+WHAT'S IN MEMORY
+  Tile RAM    00-7f  each tile's code. A0-A3 are its column and A4-A6 its row.
+                     D0-D5 choose a glyph (0-9, A-Z, then scenery), D6 turns it
+                     upside down, and D7 swaps its colors.
+              80-ff  each tile's colors: D0-D3 for ink and D4-D7 for paper.
+  Sprite RAM  00-7f  16 shapes. A0-A2 are the row and A3-A6 the shape. D7 is the
+                     leftmost pixel.
+              80-bf  16 sprites. A0-A1 choose x, y, shape or color, and A2-A5
+                     the sprite. Color 0 hides it, and x and y wrap at 64.
+  Tone RAM    00-1f  16 notes. A0 chooses pitch (8 Hz a step) or loudness, and
+                     A1-A4 the beat. The processor can't read this RAM back.
+
+READING THE SYMPTOMS
+  Find the part first.
+  - If picture and sound are both wrong, or both RAMs fail, look at U1.
+  - If one RAM fails its patterns, it's that RAM.
+  - If the picture is wrong but the patterns pass, it's a latch or a timer.
+  Then find the lines.
+  - A stuck bit makes every wrong value off by the same power of two. `zeros`
+    shows one that's stuck high, and `ones` one that's stuck low.
+  - Joined lines make things repeat. If either is low then both are, so three
+    addresses reach one cell. In the `address` pattern, address 00 reads back
+    as the higher line's worth, and the next address with that value is the
+    lower line's.
+  - A joined RAM repeats the last of the three that was written, and a joined
+    latch repeats the first. A joined U1 leaves two of them full of junk.
+  - A stuck bit sounds the same in U6 and U7, so either answer counts.
