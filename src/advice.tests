@@ -30,3 +30,19 @@ test "no test leaves fewer candidates on average than the suggested one" (picks:
     none => expect fewest == candidates.size * candidates.size
   }
 }
+
+// Follows the suggestions for every fault at once, and returns the most tests that any needs.
+fn longest_diagnosis(candidates: [Fault]) -> Int {
+  test = suggest(candidates) else {
+    expect candidates.all(candidate => bench.look_alike(candidate, candidates[0]))
+    return 0
+  }
+
+  groups = candidates.group_by(candidate => symptom(candidate, test)).values()
+  expect groups.size >= 2
+  1 + (groups.map(group => longest_diagnosis(group)).max() else panic("there are groups"))
+}
+
+test "following the suggestions finds any fault within two tests" {
+  expect longest_diagnosis(catalog) == 2
+}

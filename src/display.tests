@@ -1,4 +1,5 @@
 import ./board { Board }
+import ./faults { catalog }
 import ./helpers { broken }
 
 test "a pattern that passes takes one line" {
@@ -50,4 +51,17 @@ test "a sound shows what was written beside what was heard" {
   lines = show(bench.run(broken("U7 D6 high"), :sound(:scale)), :plain).lines()
   expect lines.size == 18
   expect lines[2] == "     0   120   255    632   255       103  | o       #                      |"
+}
+
+test "readings that differ never look the same" {
+  test = each(bench.all_tests)
+  readings = Set.of(catalog.map(fault => bench.symptom(fault, test))).keys()
+  for style in Style.all {
+    expect Set.of(readings.map(reading => show(reading, style))).size == readings.size
+  }
+}
+
+test "no two colors are drawn alike" {
+  expect Set.of(Color.all.map(color => color.terminal_code)).size == 16
+  expect Set.of(Color.all.map(color => copy color.symbol)).size == 16
 }

@@ -92,3 +92,34 @@ test "the longer replies fit a terminal of 80 columns" {
     expect session.say(line).lines().all(shown => shown.size <= 80)
   }
 }
+
+type FaultIndex = Int where 0 <= it < catalog.size
+type TestIndex = Int where 0 <= it < bench.all_tests.size
+type Move = run(TestIndex) | answer(FaultIndex) | swap(Part) | hint | noise(Text)
+
+test "in any session, the symptoms are the planted fault's, and it stays a candidate" (
+  planted: FaultIndex,
+  moves: [Move; 4],
+) {
+  set_time_limit(120s)
+  fault = catalog[planted]
+  var session = session_with(fault.code())
+  for move in moves {
+    match move {
+      :run(index) => {
+        test = bench.all_tests[index]
+        expect session.say(test.command()).contains(display.show(symptom(fault, test), :plain))
+      }
+      :answer(index) => expect session.say("answer {catalog[index].code()}").starts_with("Right")
+        == look_alike(catalog[index], fault)
+      :swap(part) => {
+        expect session.respond("swap {part.label}").is_last == (part == fault.part)
+        if part == fault.part { return }
+      }
+      :hint => _ = session.say("hint")
+      :noise(line) => if session.respond(line).is_last { return }
+    }
+
+    expect session.job.candidates.has(fault)
+  }
+}

@@ -1,6 +1,38 @@
 #!/bin/sh
-# Runs the built program, $PROGRAM, in an empty folder.
+# Plays the built program, $PROGRAM, in an empty folder.
 set -eu
 
-echo 'try U9 tempo on timers' | "$PROGRAM" > out
-grep -q 'U9 tempo  *0  *8$' out
+# Works a job as a learner who takes every hint, going only by what the program prints.
+play() {
+  : > commands
+  while :; do
+    { cat commands; echo hint; } | "$PROGRAM" --job "$1" > out
+    suggested=$(sed -n 's/^Try `\(.*\)`\. .*/\1/p' out)
+    [ -n "$suggested" ] || break
+    echo "$suggested" >> commands
+    [ "$(wc -l < commands)" -le 2 ]
+  done
+
+  # Each of the suspects that are left is a right answer, and one of their parts mends the board.
+  { cat commands; echo suspects; } | "$PROGRAM" --job "$1" > out
+  sed -n 's/^  U[1-9] .\{13\} \(U.*\)/\1/p' out > suspects
+  { cat commands; sed 's/^/answer /' suspects; sed 's/^\(U.\).*/swap \1/' suspects; } |
+    "$PROGRAM" --job "$1" > out
+  grep -q 'the board passes every test' out
+  grep -q '0 wrong answers, 0 wasted parts' out
+}
+
+for job in $(seq 1 20); do
+  echo "job $job"
+  play "$job"
+done
+
+# Two seconds of sound, at 8,000 samples a second, after a header of 44 bytes.
+echo 'sound tune' | "$PROGRAM" --sound tune.wav > out
+[ "$(wc -c < tune.wav)" -eq 32044 ]
+
+# A long session, and a very long line.
+yes 'frame game' | head -n 2000 | "$PROGRAM" --job 1 > out
+[ "$(grep -c '^\[frame game' out)" -eq 2000 ]
+{ printf 'answer '; yes 'U1' | head -n 1000000 | tr '\n' ' '; } | "$PROGRAM" > out
+grep -q 'no such fault' out
