@@ -26,12 +26,13 @@ fn default_style() -> Style {
 fn work(options: Options) -> u8 {
   job_number = options.job else Random.below(random_jobs)
   var session = Session.new(job_number, options.style else default_style()), input = io.stdin()
-  prompt = if Terminal.is_terminal(:input) { "bench> " } else { "" }
+  is_typed = Terminal.is_terminal(:input)
   var exit_code = u8(0)
   io.write_stdout(session.greeting())
   loop {
-    io.write_stdout("\n{prompt}")
+    io.write_stdout(if is_typed { "\nbench> " } else { "\n" })
     line = input.read_line() else {
+      if is_typed { io.write_stdout("\n") }  // Ctrl-D leaves the cursor after the prompt.
       io.write_stdout(session.farewell())
       return exit_code
     }
