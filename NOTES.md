@@ -13,3 +13,20 @@
 4. My answer is right if no test can tell it from the real fault, and wrong otherwise.
 5. No candidate is ruled out by a difference that I couldn't see on my screen.
 6. Every fault shows in some test, and only swapping the faulty part mends it.
+
+## Other rules
+- A job picks its faulty part first, and then one of that part's faults, so timers come up often.
+- Every test starts from a board that was just switched on, with the same junk in its RAM.
+- Of two joined address lines, a low one pulls the other down.
+- The most revealing test is the one that leaves the fewest candidates on average, if all are equally
+  likely. A tie goes to memory patterns, then frames, sounds and timers. A swap is never suggested.
+- The only faults that count as one answer are the same stuck bit in the tone RAM and the tone latch.
+  They count as two candidates, and swapping the other one's part isn't scored as a waste.
+- A wrong answer, and a swap that doesn't help, rule out candidates too. `good` and `try` don't.
+- A job ends with the right swap, even with no answer. Naming the fault doesn't end it.
+- The scorecard counts `suspects` as a hint, but not a `hint` that has no test to suggest. Swapping a
+  part that's already new costs nothing.
+- `quit` and the end of the input keep the fault secret. Nothing is saved between runs.
+- A mistyped command gets advice, and the job goes on.
+- The exit code is 0 whether or not the board was mended, 2 for a bad option, and 1 if input or
+  output failed. A sound that can't be saved makes it 1 too, but the job goes on.
