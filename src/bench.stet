@@ -81,7 +81,16 @@ pub fn record(switched_on: Board, melody: Melody) -> List<u8> {
 
 // Faults that look alike count as the same answer.
 pub fn look_alike(one: Fault, other: Fault) -> Bool {
+  claim result == every test in all_tests { symptom(one, test) == symptom(other, test) }
+
   all_tests.all(test => symptom(one, test) == symptom(other, test))
+}
+
+// Whether some test tells a board with this fault from a good one.
+pub fn shows(fault: Fault) -> Bool {
+  claim result == any test in all_tests { symptom(fault, test) != run(Board.good(), test) }
+
+  not passes_every_test(Board.with_fault(fault))
 }
 
 pub fn passes_every_test(board: Board) -> Bool {

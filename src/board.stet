@@ -89,6 +89,14 @@ pub fn Board.with_new_part(self, part: Part) -> Board {
   board
 }
 
+// A new part in the faulty place makes a good board, and one anywhere else changes nothing.
+pub proof fn only_the_faulty_part_matters(fault: Fault, part: Part) {
+  claim identical(
+    Board.with_fault(fault).with_new_part(part),
+    if part == fault.part { Board.good() } else { Board.with_fault(fault) },
+  )
+}
+
 fn Board.masks_of(self, part: Part) -> Masks { @masks[Int(part)] }
 
 // The processor writes these bytes one at a time, from address 0 up.

@@ -1,7 +1,7 @@
 // One repair job. The fault is private to this module, so the rest of the program can learn about
 // it only as the learner does.
 import random
-import ./bench { Reading, Test, all_tests, look_alike, symptom }
+import ./bench { Reading, Test, all_tests, look_alike, shows, symptom }
 import ./board { Board }
 import ./faults { Fault, Part, catalog }
 import ./tone { Melody }
@@ -9,9 +9,11 @@ import ./tone { Melody }
 // The candidates are the faults that fit everything that the learner has seen.
 pub type Job { fault: Fault, pub readonly candidates: List<Fault> }
   claim @candidates.has(@fault)
+  claim shows(@fault)
 
 pub fn Job.new(fault: Fault) -> Job {
-  require catalog.has(fault)
+  require catalog.has(fault), shows(fault)
+  claim result.fault == fault and result.candidates == catalog
 
   Job { fault, candidates: catalog }
 }
@@ -46,6 +48,8 @@ pub fn Job.answer(edit self, guess: Fault) -> Bool {
   // Naming the planted fault is never marked wrong.
   claim if guess == @fault { result }
 
+  claim @candidates == (old @candidates).filter(candidate => look_alike(guess, candidate) == result)
+
   is_right = look_alike(guess, @fault)
   @candidates.retain(candidate => look_alike(guess, candidate) == is_right)
   is_right
@@ -56,6 +60,13 @@ pub data Repair { fault: Fault, board: Board }
 // Fits a new part, and runs every test to see whether that mended the board.
 pub fn Job.swap(edit self, part: Part) -> Repair? {
   claim @fault == old @fault
+  claim (result is not none) == (part == @fault.part)
+  claim if result is some(repair) { repair.fault == @fault and repair.board == Board.good() }
+
+  // A fault that no test showed would pass with any new part. The catalog has none, by its tests.
+  claim @candidates == (old @candidates).filter(candidate => {
+    (candidate.part == part or not shows(candidate)) == (part == @fault.part)
+  })
 
   is_mended = mends(part, @fault)
   @candidates.retain(candidate => mends(part, candidate) == is_mended)
@@ -64,6 +75,11 @@ pub fn Job.swap(edit self, part: Part) -> Repair? {
 
 fn swapped(part: Part, fault: Fault) -> Board { Board.with_fault(fault).with_new_part(part) }
 
-fn mends(part: Part, fault: Fault) -> Bool { bench.passes_every_test(swapped(part, fault)) }
+fn mends(part: Part, fault: Fault) -> Bool {
+  claim result == (part == fault.part or not shows(fault))
+
+  proof board.only_the_faulty_part_matters(fault, part)
+  bench.passes_every_test(swapped(part, fault))
+}
 
 pub fn Job.give_up(self) -> Fault { @fault }

@@ -31,3 +31,17 @@ test "a swap that doesn't help rules out that part" {
   expect job.swap(:tile_ram) is none
   expect job.candidates == catalog.filter(fault => fault.part != :tile_ram)
 }
+
+test "every fault makes a job, which its own part mends" {
+  for fault in catalog {
+    var job = Job.new(fault)
+    job.candidates = [fault]  // Trying the swap on all of them each time would be slow.
+    expect job.swap(fault.part) == Repair { fault, board: Board.good() }
+  }
+}
+
+test "a right answer leaves only the faults that look like it" {
+  var job = Job.new(fault_named("U7 D1 low"))
+  expect job.answer(fault_named("U6 D1 low"))
+  expect codes(job) == ["U6 D1 low", "U7 D1 low"]
+}
