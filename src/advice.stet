@@ -19,10 +19,27 @@ pub fn suggest(candidates: [Fault]) -> Test? {
     }
   }
 
-  // A group of n is left n times out of the total, so its square is its share of the average.
-  all_tests
-    .filter(test => separates(candidates, test))
-    .min_by(test => group_sizes(candidates, test).sum(size => size * size))
+  // No test leaves fewer than the suggested one, and every test before it leaves more.
+  claim if result is some(best) {
+    every test in all_tests { score(candidates, best) <= score(candidates, test) }
+  }
+
+  claim if result is some(best) {
+    all_tests.first_where(test => score(candidates, test) == score(candidates, best)) == best
+  }
+
+  // Whichever candidate is the real fault, taking the hint rules out another.
+  claim if result is some(test) {
+    every real in candidates {
+      any other in candidates { symptom(other, test) != symptom(real, test) }
+    }
+  }
+
+  best = all_tests.min_by(test => score(candidates, test)) else panic("the bench has tests")
+  if separates(candidates, best) { return best }
+  prove score(candidates, best) == candidates.size * candidates.size
+  prove every test in all_tests { score(candidates, test) == candidates.size * candidates.size }
+  none
 }
 
 fn separates(candidates: [Fault], test: Test) -> Bool {
@@ -31,9 +48,82 @@ fn separates(candidates: [Fault], test: Test) -> Bool {
   candidates.any(candidate => symptom(candidate, test) != reading)
 }
 
+// Takes each candidate in turn to be the real fault, and adds up how many the test would leave.
+fn score(candidates: [Fault], test: Test) -> Int {
+  claim result == total_left(readings_of(candidates, test))
+
+  // A test that separates nothing has the worst score.
+  claim result <= candidates.size * candidates.size
+  claim (result == candidates.size * candidates.size)
+    == every candidate in candidates { symptom(candidate, test) == symptom(candidates[0], test) }
+
+  readings = readings_of(candidates, test)
+  proof worst_if_all_alike(readings)
+
+  // A group of n is left n times, so its square is its share of the total.
+  group_sizes(readings).sum(size => size * size)
+}
+
+pub fn readings_of(candidates: [Fault], test: Test) -> List<Reading> {
+  claim result.size == candidates.size
+  claim every at, candidate in candidates { result[at] == symptom(candidate, test) }
+
+  candidates.map(candidate => symptom(candidate, test))
+}
+
 // Counts the candidates that give each different reading.
-pub fn group_sizes(candidates: [Fault], test: Test) -> List<Int> {
+pub fn group_sizes(readings: [Reading]) -> List<Int> {
+  claim result.size == different(readings)
+  claim every real in readings { result.has(left_by(readings, real)) }
+  claim every size in result {
+    any real in readings { size == left_by(readings, real) }
+  }
+
+  claim result.sum(size => size * size) == total_left(readings)
+
   var groups = Map<Reading, Int>()
-  for candidate in candidates { groups.increment(symptom(candidate, test)) }
+  for at, reading in readings {
+    invariant every key: Reading { (groups.get(key) else 0) == left_by(readings[..at], key) }
+    invariant every key: Reading { groups.has(key) == readings[..at].has(key) }
+    invariant groups.size == different(readings[..at])
+    invariant groups.values().sum(size => size * size) == total_left(readings[..at])
+
+    proof one_more(readings[..at], reading)
+    groups.increment(reading)
+  }
+
   groups.values()
+}
+
+// How many candidates are left, if they'd give these readings and the real board gives this one.
+pub spec fn left_by(readings: [Reading], real: Reading) -> Int {
+  readings.count(reading => reading == real)
+}
+
+pub spec fn total_left(readings: [Reading]) -> Int { readings.sum(real => left_by(readings, real)) }
+
+// How many different readings there are.
+pub spec fn different(readings: [Reading]) -> Int {
+  last = readings.last() else return 0
+  earlier = readings[..readings.size - 1]
+  different(earlier) + Int(not earlier.has(last))
+}
+
+proof fn one_more(readings: [Reading], next: Reading) {
+  claim total_left(readings + [next]) == total_left(readings) + 2 * left_by(readings, next) + 1
+}
+
+proof fn worst_if_all_alike(readings: [Reading]) {
+  claim total_left(readings) <= readings.size * readings.size
+  claim (total_left(readings) == readings.size * readings.size)
+    == every reading in readings { reading == readings[0] }
+
+  if readings.last() is some(last) {
+    earlier = readings[..readings.size - 1]
+    worst_if_all_alike(earlier)
+    one_more(earlier, last)
+    prove readings == earlier + [last]
+    prove left_by(earlier, last) <= earlier.size
+    prove (left_by(earlier, last) == earlier.size) == every reading in earlier { reading == last }
+  }
 }

@@ -15,20 +15,30 @@ test "the suggestion is a test that looks at the right part" {
 }
 
 // The slow and obvious score: for each fault that might be real, how many would be left?
-fn total_left(candidates: [Fault], test: Test) -> Int {
+fn slow_score(candidates: [Fault], test: Test) -> Int {
   readings = candidates.map(candidate => symptom(candidate, test))
   readings.sum(real => readings.count(reading => reading == real))
 }
 
+fn check_suggestion(candidates: [Fault]) {
+  scores = all_tests.map(test => slow_score(candidates, test))
+  fewest = scores.min() else panic("there are tests")
+  earliest = scores.find(fewest) else panic("some test has that score")
+  is_useful = fewest < candidates.size * candidates.size
+  expect suggest(candidates) == if is_useful { all_tests[earliest] } else { none }
+}
+
 type Pick = Int where 0 <= it < catalog.size
 
-test "no test leaves fewer candidates on average than the suggested one" (picks: [Pick; 6]) {
-  candidates = Set.of(picks).keys().map(pick => catalog[pick])
-  fewest = all_tests.map(test => total_left(candidates, test)).min()
-  match suggest(candidates) {
-    some(test) => expect total_left(candidates, test) == fewest
-    none => expect fewest == candidates.size * candidates.size
-  }
+test "the suggestion is the first of the tests that leave the fewest candidates" (
+  picks: [Pick; 6],
+) {
+  check_suggestion(Set.of(picks).keys().map(pick => catalog[pick]))
+}
+
+test "that's so of all the faults, and of each part's" {
+  check_suggestion(catalog)
+  for part in faults.Part.all { check_suggestion(part.faults()) }
 }
 
 // Follows the suggestions for every fault at once, and returns the most tests that any needs.

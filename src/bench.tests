@@ -1,6 +1,28 @@
 import ./faults { catalog }
 import ./helpers { broken }
 
+// Hints break their ties by this order.
+test "the tests are the memory patterns, and then frames, sounds and timers" {
+  expect all_tests.map(test => test.command()) == [
+    "memory tiles zeros",
+    "memory tiles ones",
+    "memory tiles checker",
+    "memory tiles address",
+    "memory sprites zeros",
+    "memory sprites ones",
+    "memory sprites checker",
+    "memory sprites address",
+    "frame game",
+    "frame later",
+    "frame columns",
+    "frame rows",
+    "frame sprites",
+    "sound tune",
+    "sound scale",
+    "timers",
+  ]
+}
+
 test "a stuck bit shows only in a pattern that drives it the other way" {
   board = broken("U2 D3 high")
   expect run(board, :memory(:tiles, :zeros)) == :bytes(:zeros, List.filled(256, u8(0x08)))

@@ -130,7 +130,7 @@ fn Session.hint(edit self) -> Reply {
   }
 
   @card.hints += 1
-  groups = advice.group_sizes(@job.candidates, test)
+  groups = advice.group_sizes(advice.readings_of(@job.candidates, test))
   largest = groups.max() else panic("a suggested test has candidates to separate")
   Reply {
     text: "Try `{test.command()}`. The {@job.candidates.size} candidates give {groups.size} different "
