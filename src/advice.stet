@@ -74,11 +74,7 @@ pub fn readings_of(candidates: [Fault], test: Test) -> List<Reading> {
 // Counts the candidates that give each different reading.
 pub fn group_sizes(readings: [Reading]) -> List<Int> {
   claim result.size == different(readings)
-  claim every real in readings { result.has(left_by(readings, real)) }
-  claim every size in result {
-    any real in readings { size == left_by(readings, real) }
-  }
-
+  claim (result.max() else 0) == most_left(readings)
   claim result.sum(size => size * size) == total_left(readings)
 
   var groups = Map<Reading, Int>()
@@ -92,7 +88,13 @@ pub fn group_sizes(readings: [Reading]) -> List<Int> {
     groups.increment(reading)
   }
 
-  groups.values()
+  sizes = groups.values()
+  prove every real in readings { sizes.has(left_by(readings, real)) }
+  prove every size in sizes {
+    any real in readings { size == left_by(readings, real) }
+  }
+
+  sizes
 }
 
 // How many candidates are left, if they'd give these readings and the real board gives this one.
@@ -101,6 +103,10 @@ pub spec fn left_by(readings: [Reading], real: Reading) -> Int {
 }
 
 pub spec fn total_left(readings: [Reading]) -> Int { readings.sum(real => left_by(readings, real)) }
+
+pub spec fn most_left(readings: [Reading]) -> Int {
+  readings.map(real => left_by(readings, real)).max() else 0
+}
 
 // How many different readings there are.
 pub spec fn different(readings: [Reading]) -> Int {

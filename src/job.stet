@@ -11,6 +11,9 @@ pub type Job { fault: Fault, pub readonly candidates: List<Fault> }
   claim @candidates.has(@fault)
   claim shows(@fault)
 
+// Lets other modules' claims name the fault. Their code can't call it.
+pub spec fn Job.planted(self) -> Fault { @fault }
+
 pub fn Job.new(fault: Fault) -> Job {
   require catalog.has(fault), shows(fault)
   claim result.fault == fault and result.candidates == catalog

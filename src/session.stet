@@ -2,7 +2,7 @@
 import ./advice
 import ./bench { Reading, Test, look_alike, symptom }
 import ./board { Board }
-import ./command
+import ./command { Command }
 import ./display { Style }
 import ./faults { Fault, Part, catalog }
 import ./job { Job }
@@ -17,11 +17,15 @@ pub type Session {
   seen: List<(Test, Reading)> = [],
   card: Scorecard = Scorecard {},
 }
+  // "Already new" is never said of the faulty part, which would make the job impossible.
+  claim not @card.needless_swaps.has(@job.planted().part)
 
 // `sound` is what came out of the speaker, if the command played anything.
 pub data Reply { text: Text, sound: List<u8>? = none, is_last: Bool = false }
 
 pub fn Session.new(job_number: Int, style: Style) -> Session {
+  claim result.job.planted() == job.fault_for(job_number) and result.job.candidates == catalog
+
   Session { job_number, job: Job.new(job.fault_for(job_number)), style }
 }
 
@@ -35,8 +39,93 @@ pub fn Session.farewell(self) -> Text {
 }
 
 pub fn Session.respond(edit self, line: Str) -> Reply {
-  if line.is_blank() { return Reply { text: "" } }
-  wanted = command.parse(line) catch mistake { return Reply { text: "{mistake.advice}\n" } }
+  // A command is obeyed once, and that's the reply. Any other line changes nothing.
+  claim if command.parse(line) returns wanted {
+    (self, result) == obeyed(old self, wanted)
+  } else {
+    self == old self and result.sound is none and not result.is_last
+  }
+
+  wanted = command.parse(line) catch mistake {
+    return Reply { text: if line.is_blank() { "" } else { "{mistake.advice}\n" } }
+  }
+
+  @obey(wanted)
+}
+
+// This is for claims, which can't call a method that edits.
+fn obeyed(session: Session, wanted: Command) -> (Session, Reply) {
+  var after = copy session
+  reply = after.obey(wanted)
+  (after, reply)
+}
+
+fn Session.obey(edit self, wanted: Command) -> Reply {
+  spec fault = (old @job).planted()
+  spec before = (old @job).candidates
+  claim @job.planted() == fault
+
+  // A test shows the faulty board's reading, says truly whether that's normal, and leaves the
+  // candidates that give it.
+  claim if wanted is :run(test) {
+    reading = bench.run(Board.with_fault(fault), test)
+    is_normal = reading == bench.run(Board.good(), test)
+    result.text
+        == "[{test.command()}, on your board]\n{display.show(reading, old @style)}"
+          + (if is_normal { "Same as" } else { "Differs from" })
+          + " a good board. {@progress()}\n"
+      and @job.candidates == before.filter(candidate => symptom(candidate, test) == reading)
+  }
+
+  claim if wanted is :run(:sound(melody)) {
+    result.sound == bench.record(Board.with_fault(fault), melody)
+  }
+
+  claim if wanted is :answer(guess) {
+    is_right = look_alike(guess, fault)
+    result.text.starts_with(if is_right { "Right! " } else { "No. {@progress()}\n" })
+      and @job.candidates == before.filter(candidate => look_alike(guess, candidate) == is_right)
+  }
+
+  // The faulty part can always be swapped, and only that or leaving ends the job.
+  claim result.is_last == (wanted is :give_up | :quit or wanted == :swap(fault.part))
+  claim if wanted is :swap(part) and part != fault.part {
+    if (old @card).needless_swaps.has(part) {
+      self == old self
+    } else {
+      result.text.ends_with("but the board still fails. {@progress()}\n")
+        and @job.candidates
+          == before.filter(candidate => candidate.part != part and bench.shows(candidate))
+    }
+  }
+
+  // A hint names the suggested test, and says truly what it can leave.
+  claim if wanted is :hint {
+    if advice.suggest(before) is some(test) {
+      readings = advice.readings_of(before, test)
+      result.text
+        == "Try `{test.command()}`. The {before.size} candidates give "
+          + "{advice.different(readings)} different readings,\n"
+          + "so it will leave at most {advice.most_left(readings)}.\n"
+    } else {
+      result.text.starts_with("No test can narrow it down further.")
+    }
+  }
+
+  // The other replies are about the job or the board that they should be.
+  claim if wanted is :suspects { result.text.starts_with(@progress()) }
+  claim if wanted is :give_up { result.text.starts_with("The fault: {fault.description()}.") }
+  claim if wanted is :run_good(test) {
+    result.text.ends_with(display.show(bench.run(Board.good(), test), old @style))
+  }
+
+  claim if wanted is :run_with(named, test) {
+    result.text.ends_with(display.show(symptom(named, test), old @style))
+  }
+
+  // Nothing else rules out a candidate.
+  claim wanted is :run(_) | :answer(_) | :swap(_) or @job.candidates == before
+
   match wanted {
     :run(test) => @run(test)
     :run_good(test) => @compare("a good board", Board.good(), test)
@@ -72,6 +161,14 @@ fn Session.compare(self, whose: Str, board: Board, test: Test) -> Reply {
 }
 
 fn Session.progress(self) -> Text {
+  claim result.starts_with("{@job.candidates.size} candidate")
+
+  // It says that they're the same answer just when no test tells any of them from the real fault.
+  claim result.ends_with("the same answer.")
+    == (@job.candidates.size > 1 and every candidate in @job.candidates {
+      every test in bench.all_tests { symptom(candidate, test) == symptom(@job.planted(), test) }
+    })
+
   candidates = @job.candidates
   if candidates.size == 1 { return "1 candidate is left." }
   if candidates.all(candidate => look_alike(candidate, candidates[0])) {
@@ -133,8 +230,9 @@ fn Session.hint(edit self) -> Reply {
   groups = advice.group_sizes(advice.readings_of(@job.candidates, test))
   largest = groups.max() else panic("a suggested test has candidates to separate")
   Reply {
-    text: "Try `{test.command()}`. The {@job.candidates.size} candidates give {groups.size} different "
-      + "readings,\nso it will leave at most {largest}.\n",
+    text: "Try `{test.command()}`. The {@job.candidates.size} candidates give "
+      + "{groups.size} different readings,\n"
+      + "so it will leave at most {largest}.\n",
   }
 }
 

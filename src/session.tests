@@ -123,3 +123,28 @@ test "in any session, the symptoms are the planted fault's, and it stays a candi
     expect session.job.candidates.has(fault)
   }
 }
+
+test "a blank line gets no reply" {
+  var session = session_with("U8 frame")
+  expect session.respond(each("", " \t")) == Reply { text: "" }
+}
+
+test "`suspects` names a part's candidates if there are up to four, and counts them if there are more" {
+  var session = session_with("U9 tempo")
+  for line in ["swap U1", "swap U2", "swap U3", "swap U4", "swap U5", "swap U6", "swap U8"] {
+    _ = session.say(line)
+  }
+
+  in_latch = Part.tone_latch.faults()
+  for fault in in_latch[5..] { _ = session.say("answer {fault.code()}") }
+  timers = "  U9 tone timers   U9 pitch, U9 fade, U9 tempo"
+  expect session.say("suspects").lines()
+    == ["8 candidates are left.", "  U7 tone latch    5 faults", timers]
+
+  _ = session.say("answer U7 D0 high")
+  expect session.say("suspects").lines() == [
+    "7 candidates are left.",
+    "  U7 tone latch    U7 D0 low, U7 D1 low, U7 D1 high, U7 D2 low",
+    timers,
+  ]
+}
