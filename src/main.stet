@@ -2,6 +2,7 @@
 import cli
 import io
 import ./display { Style }
+import ./job
 import ./session { Session }
 import ./wav
 
@@ -22,8 +23,42 @@ fn default_style() -> Style {
   if Terminal.is_terminal(:output) and not wants_no_color { :color } else { :plain }
 }
 
+// The learner is shown nothing but the session's words and the prompt.
+claim before io.write_stdout(text) {
+  text == "\n".bytes
+    or text == "\nbench> ".bytes
+    or (last Session.respond returned reply and text == reply.text.bytes)
+    or (last Session.greeting returned greeting and text == greeting.bytes)
+    or (last Session.farewell returned farewell and text == farewell.bytes)
+}
+
+claim never uses Stdout except [io.write_stdout, cli.read, cli.report]
+
+// The session is asked only what the learner typed.
+claim before Session.respond(_, line) {
+  last io.Reader.read_line returned some(typed) and line == typed.utf8_lossy()
+}
+
+// The only file that's saved is the sound of the latest reply.
+claim before io.save(_, contents, _) {
+  last Session.respond returned reply
+    and reply.sound is some(levels)
+    and contents == wav.encode(levels)
+}
+
+claim never uses files except [files.read, io.save]
+
+// Nothing but a session's replies can get at the fault.
+claim never uses job.fault_for except [Session.new]
+claim never uses job.Job.give_up except [Session.respond]
+
 // Returns the exit code. A sound that can't be saved makes it 1, but doesn't end the job.
 fn work(options: Options) -> u8 {
+  claim Session.new.calls.size <= 1
+  claim if succeeds {
+    after Session.respond(_, _) returned reply { io.write_stdout(reply.text) returned _ }
+  }
+
   job_number = options.job else Random.below(random_jobs)
   var session = Session.new(job_number, options.style else default_style()), input = io.stdin()
   is_typed = Terminal.is_terminal(:input)

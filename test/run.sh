@@ -31,6 +31,12 @@ done
 echo 'sound tune' | "$PROGRAM" --sound tune.wav > out
 [ "$(wc -c < tune.wav)" -eq 32044 ]
 
+# Output that can't be written ends the job with 1.
+code=0
+echo 'frame game' | "$PROGRAM" > /dev/full 2> errors || code=$?
+[ "$code" -eq 1 ]
+grep -q '^repair-bench: ' errors
+
 # A long session, and a very long line.
 yes 'frame game' | head -n 2000 | "$PROGRAM" --job 1 > out
 [ "$(grep -c '^\[frame game' out)" -eq 2000 ]
