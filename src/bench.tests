@@ -77,3 +77,10 @@ test "the address pattern names both joined lines, in the way that the manual sa
     expect bytes[0] == 1 << higher and bytes[1..].find(bytes[0]) == (1 << lower) - 1
   }
 }
+
+test "a recording tells no more faults apart than the meter does" {
+  melody = each(Melody.all)
+  for _, group in catalog.group_by(fault => symptom(fault, :sound(melody))) {
+    expect Set.of(group.map(fault => record(Board.with_fault(fault), melody))).size == 1
+  }
+}

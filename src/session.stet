@@ -1,4 +1,6 @@
 // The conversation at the bench: a line goes in, and a reply comes out.
+part secrecy
+
 import ./advice
 import ./bench { Reading, Test, look_alike, symptom }
 import ./board { Board }
@@ -40,10 +42,10 @@ pub fn Session.farewell(self) -> Text {
 
 pub fn Session.respond(edit self, line: Str) -> Reply {
   // A command is obeyed once, and that's the reply. Any other line changes nothing.
-  claim if command.parse(line) returns wanted {
-    (self, result) == obeyed(old self, wanted)
-  } else {
-    self == old self and result.sound is none and not result.is_last
+  claim if command.parse(line) returns wanted { (self, result) == obeyed(old self, wanted) }
+  claim if command.parse(line) fails mistake {
+    self == old self
+      and result == Reply { text: if line.is_blank() { "" } else { "{mistake.advice}\n" } }
   }
 
   wanted = command.parse(line) catch mistake {
@@ -73,17 +75,22 @@ fn Session.obey(edit self, wanted: Command) -> Reply {
     result.text
         == "[{test.command()}, on your board]\n{display.show(reading, old @style)}"
           + (if is_normal { "Same as" } else { "Differs from" })
-          + " a good board. {@progress()}\n"
+          + " a good board. {progress(@job.candidates)}\n"
       and @job.candidates == before.filter(candidate => symptom(candidate, test) == reading)
   }
 
-  claim if wanted is :run(:sound(melody)) {
-    result.sound == bench.record(Board.with_fault(fault), melody)
+  // A sound comes from the board that was asked to play it.
+  claim match wanted {
+    :run(:sound(melody)) => result.sound == bench.record(Board.with_fault(fault), melody)
+    :run_good(:sound(melody)) => result.sound == bench.record(Board.good(), melody)
+    :run_with(named, :sound(melody)) =>
+      result.sound == bench.record(Board.with_fault(named), melody)
+    else => result.sound is none
   }
 
   claim if wanted is :answer(guess) {
     is_right = look_alike(guess, fault)
-    result.text.starts_with(if is_right { "Right! " } else { "No. {@progress()}\n" })
+    result.text.starts_with(if is_right { "Right! " } else { "No. {progress(@job.candidates)}\n" })
       and @job.candidates == before.filter(candidate => look_alike(guess, candidate) == is_right)
   }
 
@@ -93,7 +100,7 @@ fn Session.obey(edit self, wanted: Command) -> Reply {
     if (old @card).needless_swaps.has(part) {
       self == old self
     } else {
-      result.text.ends_with("but the board still fails. {@progress()}\n")
+      result.text.ends_with("but the board still fails. {progress(@job.candidates)}\n")
         and @job.candidates
           == before.filter(candidate => candidate.part != part and bench.shows(candidate))
     }
@@ -113,7 +120,7 @@ fn Session.obey(edit self, wanted: Command) -> Reply {
   }
 
   // The other replies are about the job or the board that they should be.
-  claim if wanted is :suspects { result.text.starts_with(@progress()) }
+  claim if wanted is :suspects { result.text.starts_with(progress(@job.candidates)) }
   claim if wanted is :give_up { result.text.starts_with("The fault: {fault.description()}.") }
   claim if wanted is :run_good(test) {
     result.text.ends_with(display.show(bench.run(Board.good(), test), old @style))
@@ -122,6 +129,26 @@ fn Session.obey(edit self, wanted: Command) -> Reply {
   claim if wanted is :run_with(named, test) {
     result.text.ends_with(display.show(symptom(named, test), old @style))
   }
+
+  // The session remembers each reading, and the scorecard counts just what was done.
+  claim @seen
+    == if wanted is :run(test) { old @seen + [(test, symptom(fault, test))] } else { old @seen }
+  claim @card.tests == old @card.tests + Int(wanted is :run(_))
+  claim @card.hints
+    == old @card.hints
+      + Int(wanted is :suspects or (wanted is :hint and advice.suggest(before) is not none))
+  claim @card.wrong_answers
+    == old @card.wrong_answers + Int(wanted is :answer(guess) and not look_alike(guess, fault))
+  claim @card.is_diagnosed
+    == (old @card.is_diagnosed or (wanted is :answer(guess) and look_alike(guess, fault)))
+  claim @card.needless_swaps
+    == if wanted is :swap(part)
+        and part != fault.part
+        and not (old @card).needless_swaps.has(part) {
+          old @card.needless_swaps + [part]
+        } else {
+          old @card.needless_swaps
+        }
 
   // Nothing else rules out a candidate.
   claim wanted is :run(_) | :answer(_) | :swap(_) or @job.candidates == before
@@ -149,7 +176,7 @@ fn Session.run(edit self, test: Test) -> Reply {
   if test is :sound(melody) { reply.sound = @job.record(melody) }
   is_normal = reading == bench.run(Board.good(), test)
   comparison = if is_normal { "Same as a good board." } else { "Differs from a good board." }
-  reply.text.add("{comparison} {@progress()}\n")
+  reply.text.add("{comparison} {progress(@job.candidates)}\n")
   reply
 }
 
@@ -160,16 +187,17 @@ fn Session.compare(self, whose: Str, board: Board, test: Test) -> Reply {
   reply
 }
 
-fn Session.progress(self) -> Text {
-  claim result.starts_with("{@job.candidates.size} candidate")
+fn progress(candidates: [Fault]) -> Text {
+  claim result.starts_with("{candidates.size} candidate")
 
-  // It says that they're the same answer just when no test tells any of them from the real fault.
+  // It says that they're the same answer just when no test tells any two of them apart.
   claim result.ends_with("the same answer.")
-    == (@job.candidates.size > 1 and every candidate in @job.candidates {
-      every test in bench.all_tests { symptom(candidate, test) == symptom(@job.planted(), test) }
+    == (candidates.size != 1 and every one in candidates {
+      every other in candidates {
+        every test in bench.all_tests { symptom(one, test) == symptom(other, test) }
+      }
     })
 
-  candidates = @job.candidates
   if candidates.size == 1 { return "1 candidate is left." }
   if candidates.all(candidate => look_alike(candidate, candidates[0])) {
     return "{candidates.size} candidates are left, and they're the same answer."
@@ -190,7 +218,7 @@ fn Session.answer(edit self, guess: Fault) -> Reply {
     none => "None of the tests that you've run would show the difference."
   }
 
-  Reply { text: "No. {@progress()}\n{reason}\n" }
+  Reply { text: "No. {progress(@job.candidates)}\n{reason}\n" }
 }
 
 fn Session.swap(edit self, part: Part) -> Reply {
@@ -198,7 +226,7 @@ fn Session.swap(edit self, part: Part) -> Reply {
   fitted = "You fit a new {part.title} at {part.label}"
   repair = @job.swap(part) else {
     @card.needless_swaps.push(part)
-    return Reply { text: "{fitted}, but the board still fails. {@progress()}\n" }
+    return Reply { text: "{fitted}, but the board still fails. {progress(@job.candidates)}\n" }
   }
 
   picture = display.show(bench.run(repair.board, :frame(:game)), @style)
@@ -241,15 +269,19 @@ const most_listed = 4
 
 fn Session.suspects(edit self) -> Reply {
   @card.hints += 1
-  var text = "{@progress()}\n"
+  Reply { text: "{progress(@job.candidates)}\n{list_by_part(@job.candidates)}" }
+}
+
+fn list_by_part(candidates: [Fault]) -> Text {
+  var text = ""
   for part in Part.all {
-    codes = @job.candidates.filter(fault => fault.part == part).map(fault => fault.code())
+    codes = candidates.filter(fault => fault.part == part).map(fault => fault.code())
     if codes.is_empty() { continue }
     list = if codes.size <= most_listed { codes.join(", ") } else { "{codes.size} faults" }
     text.add("  {part.label} {part.title.pad_end(13)} {list}\n")
   }
 
-  Reply { text }
+  text
 }
 
 fn Session.report(self, whose: Str, test: Test, reading: Reading) -> Reply {

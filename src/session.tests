@@ -148,3 +148,39 @@ test "`suspects` names a part's candidates if there are up to four, and counts t
     timers,
   ]
 }
+
+// The proof in secrecy.stet has half of this. The other half is that the learner can see whatever
+// rules a fault out.
+test "two jobs get the same replies for just as long as each one's fault is the other's candidate" {
+  (code, other_code, first_difference) = each(
+    ("U6 D2 high", "U7 D2 high", "swap U6"),
+    ("U3 A0 A1", "U3 A0 A2", "frame columns"),
+    ("U1 D3 high", "U2 D3 high", "answer U1 D3 high"),
+    ("U8 frame", "U8 blink", "timers"),
+    ("U7 A0 A1", "U7 A1 A2", "sound tune"),
+  )
+  var real = session_with(code), twin = session_with(other_code)
+  for line in [
+    "memory tiles zeros",
+    "answer U4 D0 low",
+    "swap U9",
+    "swap U9",
+    "suspects",
+    "answer U1 D3 high",
+    "frame columns",
+    "timers",
+    "sound tune",
+    "hint",
+    "answer U7 D2 high",
+    "suspects",
+    "dance",
+    "good sound scale",
+    "try U7 D2 high on timers",
+    "swap U6",
+  ] {
+    is_same = real.respond(line) == twin.respond(line)
+    expect is_same == real.job.candidates.has(fault_named(other_code))
+    expect is_same == (line != first_difference)
+    if not is_same { break }
+  }
+}

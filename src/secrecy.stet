@@ -1,0 +1,69 @@
+// The fault is the learner's puzzle. Nothing calls this code: `stet prove` proves it.
+part of session
+
+// The two sessions differ in nothing but the planted fault.
+spec fn are_twins(one: Session, two: Session) -> Bool {
+  one.job_number == two.job_number
+    and one.job.candidates == two.job.candidates
+    and one.style == two.style
+    and one.seen == two.seen
+    and one.card == two.card
+}
+
+// Gives the same command to twins. If the twin's fault is still a candidate in the real job, the
+// replies are the same and they're still twins, so that goes on for a whole job. `Session.obey`
+// claims which candidates stay: those that give the same reading, verdict or result of a swap.
+pub fn replies_tell_only_the_evidence(
+  edit real: Session,
+  edit twin: Session,
+  wanted: Command,
+) -> ProofOnly<Bool> fails nothing {
+  proved require are_twins(real, twin)
+  claim result
+
+  real_reply = real.obey(wanted)
+  twin_reply = twin.obey(wanted)
+  spec fault = real.job.planted()
+  spec other = twin.job.planted()
+
+  // These two are meant to name the fault.
+  spec is_told = wanted is :give_up or wanted == :swap(fault.part)
+  spec is_hidden = not is_told and real.job.candidates.has(other)
+
+  prove if is_hidden and wanted is :run(test) { symptom(other, test) == symptom(fault, test) }
+  prove if is_hidden and wanted is :answer(guess) {
+    look_alike(guess, other) == look_alike(guess, fault)
+  }
+
+  prove if is_hidden and wanted is :swap(part) { other.part != part }
+  prove if is_hidden { real.job.candidates == twin.job.candidates } by { cases wanted }
+  prove if is_hidden { real.card == twin.card } by { cases wanted }
+  prove if is_hidden { real.seen == twin.seen } by { cases wanted }
+  prove if is_hidden and wanted is :run(_) { real_reply.text == twin_reply.text }
+  prove if is_hidden and wanted is :answer(_) { real_reply.text == twin_reply.text }
+  prove if is_hidden and wanted is :swap(_) { real_reply.text == twin_reply.text }
+  prove if wanted is :run_good(_) { real_reply.text == twin_reply.text }
+  prove if wanted is :run_with(_, _) { real_reply.text == twin_reply.text }
+  prove if wanted is :hint { real_reply.text == twin_reply.text }
+  prove if wanted is :suspects { real_reply.text == twin_reply.text }
+  prove if wanted is :manual | :help | :quit { real_reply.text == twin_reply.text }
+  prove if is_hidden { real_reply.text == twin_reply.text }
+  prove if is_hidden { real_reply.is_last == twin_reply.is_last }
+  prove wanted is :run(:sound(_)) or real_reply.sound == twin_reply.sound
+  prove real.job_number == twin.job_number and real.style == twin.style
+
+  // A sound test's recording is itself a symptom.
+  proof_only(
+    not is_hidden
+      or (are_twins(real, twin)
+        and real_reply.text == twin_reply.text
+        and real_reply.is_last == twin_reply.is_last
+        and (wanted is :run(:sound(_)) or real_reply.sound == twin_reply.sound))
+  )
+}
+
+pub proof fn greeting_and_farewell_tell_nothing(real: Session, twin: Session) {
+  require are_twins(real, twin)
+
+  claim real.greeting() == twin.greeting() and real.farewell() == twin.farewell()
+}
