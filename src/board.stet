@@ -89,6 +89,22 @@ pub fn Board.with_new_part(self, part: Part) -> Board {
   board
 }
 
+// On a faulty board, each line through each part is sound, apart from those that the fault names.
+pub proof fn only_the_named_lines_fail(fault: Fault, part: Part, byte: u8, line: Line) {
+  masks = Board.with_fault(fault).masks_of(part)
+  claim is_high(masks.pass_data(byte), line) == match fault.defect {
+    :stuck(held, level) if part == fault.part and line == held => level == :high
+    :stopped(timer) if part == fault.part and line == timer.line => false
+    else => is_high(byte, line)
+  }
+
+  claim is_high(masks.pass_address(byte), line) == match fault.defect {
+    :joined(first, second) if part == fault.part and (line == first or line == second) =>
+      is_high(byte, first) and is_high(byte, second)
+    else => is_high(byte, line)
+  }
+}
+
 // A new part in the faulty place makes a good board, and one anywhere else changes nothing.
 pub proof fn only_the_faulty_part_matters(fault: Fault, part: Part) {
   claim identical(
@@ -102,6 +118,12 @@ fn Board.masks_of(self, part: Part) -> Masks { @masks[Int(part)] }
 // The processor writes these bytes one at a time, from address 0 up.
 pub fn Board.load(edit self, memory: Memory, bytes: [u8]) {
   require bytes.size <= 1 << memory.ram.address_lines
+
+  // Writing neither mends the board nor disturbs another memory.
+  claim @masks == old @masks
+  claim every other: Memory {
+    other == memory or @cells[Int(other)] == (old @cells)[Int(other)]
+  }
 
   bus = @masks_of(:bus_buffer)
   ram = @masks_of(memory.ram)
@@ -133,8 +155,18 @@ pub inline fn Board.ticks(self, timer: Timer, cycle: Size) -> Bool {
   @masks_of(timer.chip).pass_data(output) != 0
 }
 
+// A timer ticks at the end of each period, unless it's the one that has stopped.
+pub proof fn only_the_stopped_timer_is_still(stopped: Timer, timer: Timer, cycle: Size) {
+  is_due = (cycle + 1) % timer.period == 0
+  fault = Fault { part: stopped.chip, defect: :stopped(stopped) }
+  claim Board.good().ticks(timer, cycle) == is_due
+  claim Board.with_fault(fault).ticks(timer, cycle) == (is_due and timer != stopped)
+}
+
 // Counts the ticks that come out of the timer in this many clock cycles.
 pub inline fn Board.count_ticks(self, timer: Timer, cycles: Size) -> Int {
+  claim result == range_list(0, cycles).count(cycle => @ticks(timer, cycle))
+
   var count = 0
   for cycle in 0..cycles { count += Int(@ticks(timer, cycle)) }
   count
