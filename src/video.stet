@@ -2,6 +2,8 @@
 //
 // Tile memory has a code for each of 16 by 8 cells, and then a color byte for each.
 // Sprite memory has 16 shapes of 8 bytes, and then 16 sprites of 4 bytes.
+part pixels
+
 import ./art { character_rom, sprite_size, tile_height, tile_width }
 import ./board { Board }
 
@@ -40,13 +42,29 @@ const inverse: u8 = 0x80
 
 // Returns the number of a Color for each pixel, row by row.
 pub fn draw(board: Board) -> List<u8> {
+  claim result.size == width * height
+  claim every at, color in result { color == pixel(board, sprite_count, at % width, at / width) }
+
   var pixels = List.filled(width * height, u8(0))
-  for cell in 0..columns * rows { draw_tile(board, cell, edit pixels) }
-  for sprite in 0..sprite_count { draw_sprite(board, sprite, edit pixels) }
+  for cell in 0..columns * rows {
+    invariant has_tiles_before(board, pixels, cell, 0, 0)
+
+    draw_tile(board, cell, edit pixels)
+  }
+
+  for sprite in 0..sprite_count {
+    invariant has_sprites(board, pixels, sprite)
+
+    draw_sprite(board, sprite, edit pixels)
+  }
+
   pixels
 }
 
 fn draw_tile(board: Board, cell: Int, edit pixels: [u8]) {
+  proved require 0 <= cell < columns * rows and has_tiles_before(board, pixels, cell, 0, 0)
+  claim has_tiles_before(board, pixels, cell + 1, 0, 0)
+
   code = board.fetch(:tiles, u8(cell))
   colors = board.fetch(:tiles, u8(colors_start + cell))
   (ink, paper) = (colors & 0x0f, colors >> 4)
@@ -54,10 +72,18 @@ fn draw_tile(board: Board, cell: Int, edit pixels: [u8]) {
   corner = cell / columns * tile_height * width + cell % columns * tile_width
 
   for y in 0..tile_height {
+    invariant has_tiles_before(board, pixels, cell, y, 0)
+
     var row =
       character_rom[glyph_start + if code & upside_down == 0 { y } else { tile_height - 1 - y }]
     if code & inverse != 0 { row = ~row }
     for x in 0..tile_width {
+      invariant has_tiles_before(board, pixels, cell, y, x)
+
+      proof bits_of(code)
+      proof bits_of(colors)
+      prove tile_dot(board, cell, x, y) == if is_lit(row, x) { ink } else { paper }
+      proof next_tile_dot(board, pixels, cell, y, x)
       pixels[corner + y * width + x] = if is_lit(row, x) { ink } else { paper }
     }
   }
@@ -66,6 +92,9 @@ fn draw_tile(board: Board, cell: Int, edit pixels: [u8]) {
 // A sprite's bytes are its x, y, shape and color. Color 0 hides it. The position counters have six
 // bits, so a sprite wraps around at 64, which is the right edge, and some way below the bottom.
 fn draw_sprite(board: Board, sprite: Int, edit pixels: [u8]) {
+  proved require 0 <= sprite < sprite_count and has_sprites(board, pixels, sprite)
+  claim has_sprites(board, pixels, sprite + 1)
+
   entry = u8(sprites_start + 4 * sprite)
   left = Int(board.fetch(:sprites, entry))
   top = Int(board.fetch(:sprites, entry + 1))
@@ -74,13 +103,25 @@ fn draw_sprite(board: Board, sprite: Int, edit pixels: [u8]) {
   if color == 0 { return }
 
   for line in 0..sprite_size {
+    invariant has_sprite_before(board, pixels, sprite, line, 0)
+
     y = (top + line) % 64
     if y >= height { continue }
     row = board.fetch(:sprites, shape * sprite_size + u8(line))
     for x in 0..sprite_size {
+      invariant has_sprite_before(board, pixels, sprite, line, x)
+
+      prove sprite_dot(board, sprite, x, line) == if is_lit(row, x) { color } else { none }
+      proof next_sprite_dot(board, pixels, sprite, line, x)
       if is_lit(row, x) { pixels[y * width + (left + x) % 64] = color }
     }
   }
 }
 
-fn is_lit(row: u8, x: Int) -> Bool { row & (0x80 >> x) != 0 }
+fn is_lit(row: u8, x: Int) -> Bool {
+  claim if 0 <= x < 8 {
+    result == is_set(row, 7 - x) and result != is_set(~row, 7 - x)
+  }
+
+  row & (0x80 >> x) != 0
+}
