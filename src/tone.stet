@@ -33,10 +33,21 @@ pub fn Melody.score(self) -> List<u8> {
 
 // Returns the speaker's level in each clock cycle: a square wave that fades until the next note.
 pub fn play(board: Board) -> List<u8> {
+  claim result.size == 16_000
+  claim every cycle, sample in result {
+    sample == if phase_at(board, cycle) >= 500 { level_at(board, cycle) } else { 0 }
+  }
+
   var samples = List.filled(beat_count * beat_cycles, u8(0))
   var beat = 0, phase = 0
   var pitch = board.fetch(:tone, 0), level = board.fetch(:tone, 1)
   for cycle, edit sample in samples {
+    invariant beat == beat_at(board, cycle) and pitch == note_byte(board, cycle, 0)
+    invariant phase == phase_at(board, cycle) and level == level_at(board, cycle)
+    invariant every earlier in 0..cycle {
+      samples[earlier] == if phase_at(board, earlier) >= 500 { level_at(board, earlier) } else { 0 }
+    }
+
     sample = if phase >= beat_cycles / 2 { level } else { 0 }
     if board.ticks(:pitch, cycle) { phase = (phase + pitch) % beat_cycles }
     if board.ticks(:fade, cycle) { level -= level / 8 }
@@ -49,6 +60,37 @@ pub fn play(board: Board) -> List<u8> {
   }
 
   samples
+}
+
+// The next four say what the unit is doing as a cycle starts, in terms of nothing but the bytes
+// that it fetches and the ticks that it gets.
+spec fn beat_at(board: Board, cycle: Size) -> Int {
+  claim 0 <= result < 16
+
+  if cycle == 0 { return 0 }
+  (beat_at(board, cycle - 1) + Int(board.ticks(:tempo, cycle - 1))) % 16
+}
+
+spec fn note_byte(board: Board, cycle: Size, offset: Int) -> u8 {
+  require 0 <= offset <= 1
+
+  board.fetch(:tone, u8(2 * beat_at(board, cycle) + offset))
+}
+
+spec fn phase_at(board: Board, cycle: Size) -> Int {
+  if cycle == 0 or board.ticks(:tempo, cycle - 1) { return 0 }
+  phase = phase_at(board, cycle - 1)
+  if board.ticks(:pitch, cycle - 1) {
+    (phase + note_byte(board, cycle - 1, 0)) % 1000
+  } else {
+    phase
+  }
+}
+
+spec fn level_at(board: Board, cycle: Size) -> u8 {
+  if cycle == 0 or board.ticks(:tempo, cycle - 1) { return note_byte(board, cycle, 1) }
+  level = level_at(board, cycle - 1)
+  if board.ticks(:fade, cycle - 1) { level - level / 8 } else { level }
 }
 
 // What the meter hears in one beat: how fast the pulses come, and how tall the first and last are.
