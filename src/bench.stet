@@ -54,6 +54,11 @@ pub type Reading =
   | rates(List<Int>)           // each timer's ticks in a second
 
 pub fn run(switched_on: Board, test: Test) -> Reading {
+  // A test has no board but the one that it's given, so it can't get around the fault.
+  claim never uses Board.good
+  claim never uses Board.with_fault
+  claim never uses Board.with_new_part
+
   var board = copy switched_on
   match test {
     :memory(memory, pattern) => {

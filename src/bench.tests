@@ -50,6 +50,20 @@ test "a stopped video timer shows only in the later frame" {
   }
 }
 
+// Splits a frame into the scene, and the line of text below it.
+fn scene_and_text(board: Board, screen: Screen) -> (List<u8>, List<u8>) {
+  :picture(pixels) = run(board, :frame(screen)) else panic("not a picture")
+  (copy pixels[..35 * video.width], copy pixels[35 * video.width..])
+}
+
+test "the frame timer moves the sprites, and the blink timer changes the bottom line" {
+  (first_scene, first_text) = scene_and_text(Board.good(), :game)
+  (later_scene, later_text) = scene_and_text(Board.good(), :later)
+  expect first_scene != later_scene and first_text != later_text
+  expect scene_and_text(broken("U8 frame"), :later) == (first_scene, later_text)
+  expect scene_and_text(broken("U8 blink"), :later) == (later_scene, first_text)
+}
+
 test "joined lines in the tile latch repeat columns" {
   :picture(good) = run(Board.good(), :frame(:columns)) else panic("not a picture")
   :picture(bad) = run(broken("U3 A0 A1"), :frame(:columns)) else panic("not a picture")

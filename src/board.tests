@@ -1,5 +1,9 @@
+import ./bench
 import ./faults { catalog }
 import ./helpers { broken }
+import ./screens
+import ./tone
+import ./video
 
 // A plain model of one part, which handles each wire by itself and has no masks.
 fn wires(byte: u8) -> List<Bool> { List.filled_by(8, line => (byte >> line) & 1 == 1) }
@@ -27,25 +31,68 @@ fn plain_address(fault: Fault, part: Part, address: u8) -> u8 {
   number(levels)
 }
 
+// What comes out through the reader, address by address, after the processor writes these bytes.
+fn plain_traffic(fault: Fault, memory: Memory, reader: Part, bytes: [u8]) -> List<u8> {
+  var cells = junk
+  for address, byte in bytes {
+    at = plain_address(fault, memory.ram, plain_address(fault, :bus_buffer, u8(address)))
+    cells[at] = plain_data(fault, :bus_buffer, byte)
+  }
+
+  List.filled_by(bytes.size, address => {
+    at = plain_address(fault, memory.ram, plain_address(fault, reader, u8(address)))
+    plain_data(fault, reader, plain_data(fault, memory.ram, cells[at]))
+  })
+}
+
 test "every faulty board agrees with the wire by wire model" {
   memory = each(Memory.all)
   size = 1 << memory.ram.address_lines
   bytes = List.filled_by(size, address => u8.wrap(37 * address + 11))
   for fault in catalog {
-    var board = Board.with_fault(fault), cells = junk
+    var board = Board.with_fault(fault)
     board.load(memory, bytes)
-    for address, byte in bytes {
-      at = plain_address(fault, memory.ram, plain_address(fault, :bus_buffer, u8(address)))
-      cells[at] = plain_data(fault, :bus_buffer, byte)
+    expect List.filled_by(size, address => board.read_back(memory, u8(address)))
+      == plain_traffic(fault, memory, :bus_buffer, bytes)
+    expect List.filled_by(size, address => board.fetch(memory, u8(address)))
+      == plain_traffic(fault, memory, memory.latch, bytes)
+  }
+}
+
+fn wiring_faults() -> List<Fault> { catalog.filter(fault => fault.defect is not :stopped(_)) }
+
+test "each pattern reads back as the wire by wire model says, for every fault" {
+  memory = each(Memory.tiles, Memory.sprites)
+  pattern = each(bench.Pattern.all)
+  written = List.filled_by(256, address => pattern.byte_at(u8(address)))
+  for fault in catalog {
+    expect bench.symptom(fault, :memory(memory, pattern))
+      == :bytes(pattern, plain_traffic(fault, memory, :bus_buffer, written))
+  }
+}
+
+test "each faulty picture is what a good board draws from the model's garbled bytes" {
+  screen = each(screens.Screen.all)
+  var meant = Board.good()
+  screens.load(edit meant, screen)
+  for fault in wiring_faults() {
+    var board = Board.good()
+    for (memory, latch) in [(Memory.tiles, Part.tile_latch), (:sprites, :sprite_latch)] {
+      board.load(memory, plain_traffic(fault, memory, latch, meant.cells[Int(memory)]))
     }
 
-    for address in 0..size {
-      actual = [board.read_back(memory, u8(address)), board.fetch(memory, u8(address))]
-      for route, part in [Part.bus_buffer, memory.latch] {
-        at = plain_address(fault, memory.ram, plain_address(fault, part, u8(address)))
-        expect actual[route] == plain_data(fault, part, plain_data(fault, memory.ram, cells[at]))
-      }
-    }
+    expect bench.symptom(fault, :frame(screen)) == :picture(video.draw(board))
+  }
+}
+
+test "each faulty sound is what a good board plays from the model's garbled bytes" {
+  melody = each(tone.Melody.all)
+  for fault in wiring_faults() {
+    var board = Board.good()
+    board.load(:tone, plain_traffic(fault, :tone, :tone_latch, melody.score()))
+    samples = tone.play(board)
+    expect bench.record(Board.with_fault(fault), melody) == samples
+    expect bench.symptom(fault, :sound(melody)) == :notes(melody, tone.measure(samples))
   }
 }
 
