@@ -65,3 +65,93 @@ test "no two colors are drawn alike" {
   expect Set.of(Color.all.map(color => color.terminal_code)).size == 16
   expect Set.of(Color.all.map(color => copy color.symbol)).size == 16
 }
+
+// These read the screen back, as a learner would.
+fn number(word: Str, radix: Int = 10) -> Int { word.parse_digits(radix) else panic("not a number") }
+
+fn read_bytes(text: Str, pattern: Pattern) -> List<u8> {
+  var bytes = List.filled_by(256, address => pattern.byte_at(u8(address))), wrong = 0
+  for row, line in text.lines().last_items(16) {
+    if line.ends_with("All 256 bytes read back right.") { return bytes }
+    for column, word in line.words().list()[1..] {
+      if word == ".." { continue }
+      bytes[16 * row + column] = u8(number(word, 16))
+      wrong += 1
+    }
+  }
+
+  expect text.contains(" {wrong} of 256 bytes read back wrong")
+  bytes
+}
+
+fn color_where(is_it: fn(Color) -> Bool) -> u8 {
+  u8(Color.all.find_where(is_it) else panic("no such color"))
+}
+
+fn read_plain(text: Str) -> List<u8> {
+  text.lines().flat_map(line => {
+    line.bytes[3..line.size - 1].map(symbol => color_where(color => color.symbol[0] == symbol))
+  })
+}
+
+fn read_color(text: Str) -> List<u8> {
+  var pixels = List<u8>()
+  for line in text.lines() {
+    var upper = List<u8>(), lower = List<u8>()
+    for piece in line.trim_suffix("\u{1b}[0m").split('\u{1b}').list()[1..] {
+      (codes, some(blocks)) = piece.cut('m') else panic("not a color")
+      ["[38", "5", ink, "48", "5", paper] = codes.split(';').list()[..] else panic("not a color")
+      upper.grow_by(blocks.count("▀"), color_where(color => color.terminal_code == number(ink)))
+      lower.grow_by(blocks.count("▀"), color_where(color => color.terminal_code == number(paper)))
+    }
+
+    pixels += upper + lower
+  }
+
+  pixels
+}
+
+fn read_notes(text: Str, melody: Melody) -> List<Note> {
+  var notes = List<Note>()
+  for beat, line in text.lines()[2..] {
+    cells = line.cut('|').0.words().map(word => number(word))
+    expect cells[..3]
+      == [beat, 8 * Int(melody.score()[2 * beat]), Int(melody.score()[2 * beat + 1])]
+    notes.push(Note { hz: cells[3], loudness: u8(cells[4]), fades_to: u8(cells[5]) })
+  }
+
+  notes
+}
+
+fn read_screen(text: Str, test: bench.Test, style: Style) -> Reading {
+  match test {
+    :memory(_, pattern) => :bytes(pattern, read_bytes(text, pattern))
+    :frame(_) => :picture(if style == :color { read_color(text) } else { read_plain(text) })
+    :sound(melody) => :notes(melody, read_notes(text, melody))
+    :timers => :rates(text.lines()[1..].map(line => number(line.words().list()[2])))
+  }
+}
+
+test "every reading that any fault gives can be read back from the screen" {
+  (test, style) = (each(bench.all_tests), each(Style.all))
+  for reading in Set.of(catalog.map(fault => bench.symptom(fault, test))) {
+    expect read_screen(show(reading, style), test, style) == reading
+  }
+}
+
+test "even one wrong byte is shown" (pattern: Pattern, address: u8, byte: u8) {
+  var bytes = List.filled_by(256, at => pattern.byte_at(u8(at)))
+  bytes[address] = byte
+  expect read_bytes(show(:bytes(pattern, bytes), :plain), pattern) == bytes
+}
+
+test "each pattern is what its heading says" {
+  (pattern, words, sample) = each(
+    (Pattern.zeros, "00 to every address", [0x00, 0x00, 0x00]),
+    (Pattern.ones, "ff to every address", [0xff, 0xff, 0xff]),
+    (Pattern.checker, "55 to even addresses and aa to odd ones", [0x55, 0xaa, 0xaa]),
+    (Pattern.address, "each address to itself", [0x00, 0x01, 0xff]),
+  )
+  expect what_was_written(pattern) == words
+  expect [0, 1, 255].map(address => Int(pattern.byte_at(u8(address)))) == sample
+}

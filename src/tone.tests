@@ -33,3 +33,8 @@ test "joined lines repeat the last note written in the RAM, and the first in the
   expect listen(broken("U6 A1 A2"), score)[..4].map(note => note.hz) == [360, 360, 360, 480]
   expect listen(broken("U7 A1 A2"), score)[..4].map(note => note.hz) == [120, 120, 120, 480]
 }
+
+test "the meter counts a beat's pulses, and takes the height of the first and the last" {
+  expect measure_beat([0, 9, 8, 0, 7, 0, 0, 5, 4]) == Note { hz: 24, loudness: 9, fades_to: 5 }
+  expect measure_beat([0, 0]) == Note {}
+}
