@@ -8,6 +8,14 @@ test "every test can be run by its command, and the help names its words" {
   }
 }
 
+test "each other command means what it says" {
+  expect ["hint", "suspects", "manual", "help", "?", "give up", "quit", "exit"].map(
+    line => parse(line)
+  ) == [:hint, :suspects, :manual, :help, :help, :give_up, :quit, :quit]
+  for part in Part.all { expect parse("swap {part.label}") == :swap(part) }
+  for fault in faults.catalog { expect parse("answer {fault.code()}") == :answer(fault) }
+}
+
 test "case and spacing don't matter" {
   expect parse("  Try u2  D3 HIGH on\tTimers ") == :run_with(fault_named("U2 D3 high"), :timers)
 }

@@ -20,4 +20,7 @@ test "a fault that the board can't have is refused" {
 
 test "a description names the defect and the part" {
   expect parse("U4 D3 high")?.description() == "data bit D3 is stuck high in U4, the sprite RAM"
+  expect parse("U3 A5 A1")?.description()
+    == "address lines A1 and A5 are joined in U3, the tile latch"
+  expect parse("U9 fade")?.description() == "the fade timer has stopped in U9, the tone timers"
 }

@@ -1,9 +1,11 @@
 import ./helpers { fault_named }
 
 test "swapping the other of two parts that no test tells apart isn't a waste" {
-  card = Scorecard { needless_swaps: [:tone_ram] }
-  expect card.wasted_parts(fault_named("U7 D0 low")) == 0
-  expect card.wasted_parts(fault_named("U7 A0 A1")) == 1
+  (swapped, faulty) = each((Part.tone_ram, "U7"), (Part.tone_latch, "U6"))
+  card = Scorecard { needless_swaps: [swapped] }
+  expect card.wasted_parts(fault_named("{faulty} D0 low")) == 0
+  expect card.wasted_parts(fault_named("{faulty} A0 A1")) == 1
+  expect card.wasted_parts(fault_named("U1 D0 low")) == 1
 }
 
 test "only an unaided diagnosis is a master's repair" {

@@ -96,6 +96,10 @@ fn Session.obey(edit self, wanted: Command) -> Reply {
 
   // The faulty part can always be swapped, and only that or leaving ends the job.
   claim result.is_last == (wanted is :give_up | :quit or wanted == :swap(fault.part))
+  claim if wanted == :swap(fault.part) {
+    result.text.ends_with(explain(fault) + (old @card).summary(fault))
+  }
+
   claim if wanted is :swap(part) and part != fault.part {
     if (old @card).needless_swaps.has(part) {
       self == old self
@@ -123,11 +127,14 @@ fn Session.obey(edit self, wanted: Command) -> Reply {
   claim if wanted is :suspects { result.text.starts_with(progress(@job.candidates)) }
   claim if wanted is :give_up { result.text.starts_with("The fault: {fault.description()}.") }
   claim if wanted is :run_good(test) {
-    result.text.ends_with(display.show(bench.run(Board.good(), test), old @style))
+    result.text
+      == "[{test.command()}, on a good board]\n{display.show(bench.run(Board.good(), test), old @style)}"
   }
 
   claim if wanted is :run_with(named, test) {
-    result.text.ends_with(display.show(symptom(named, test), old @style))
+    result.text
+      == "[{test.command()}, on a board with {named.code()}]\n"
+        + display.show(symptom(named, test), old @style)
   }
 
   // The session remembers each reading, and the scorecard counts just what was done.

@@ -43,6 +43,13 @@ test "a fault that no test tells from the real one is the same answer" {
   ]
 }
 
+test "either of two faults that look alike names the other" {
+  (code, other) = each(("U6 D2 high", "U7 D2 high"), ("U7 D2 high", "U6 D2 high"))
+  var session = session_with(code)
+  expect session.say("give up").lines()[1..]
+    == ["No test can tell that from {other}, so they're the same answer."]
+}
+
 test "a wrong answer points to the reading that contradicts it, if there's one" {
   var session = session_with("U2 D3 high")
   _ = session.say("timers")
