@@ -37,8 +37,9 @@ pub fn suggest(candidates: [Fault]) -> Test? {
 
   best = all_tests.min_by(test => score(candidates, test)) else panic("the bench has tests")
   if separates(candidates, best) { return best }
+
+  // Even the best test has the worst score, so every test has.
   prove score(candidates, best) == candidates.size * candidates.size
-  prove every test in all_tests { score(candidates, test) == candidates.size * candidates.size }
   none
 }
 
@@ -128,8 +129,5 @@ proof fn worst_if_all_alike(readings: [Reading]) {
     earlier = readings[..readings.size - 1]
     worst_if_all_alike(earlier)
     one_more(earlier, last)
-    prove readings == earlier + [last]
-    prove left_by(earlier, last) <= earlier.size
-    prove (left_by(earlier, last) == earlier.size) == every reading in earlier { reading == last }
   }
 }

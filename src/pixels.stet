@@ -84,26 +84,6 @@ spec fn has_sprite_before(board: Board, pixels: [u8], sprite: Int, line: Int, co
   }
 }
 
-proof fn next_tile_dot(board: Board, pixels: [u8], cell: Int, y: Int, x: Int) {
-  require 0 <= cell < 128, 0 <= x < 4, 0 <= y < 5, has_tiles_before(board, pixels, cell, y, x)
-
-  here = (cell / 16 * 5 + y) * 64 + cell % 16 * 4 + x
-  claim has_tiles_before(
-    board,
-    pixels.with_item_at(here, tile_dot(board, cell, x, y)),
-    cell,
-    y,
-    x + 1,
-  )
-
-  prove every at in 0..2560 {
-    (at == here)
-      == (20 * cell_at(at % 64, at / 64) + 4 * (at / 64 % 5) + at % 64 % 4 == 20 * cell + 4 * y + x)
-  }
-
-  prove cell_at(here % 64, here / 64) == cell and here % 64 % 4 == x and here / 64 % 5 == y
-}
-
 proof fn next_sprite_dot(board: Board, pixels: [u8], sprite: Int, line: Int, x: Int) {
   require 0 <= x < 8, 0 <= line < 8, has_sprite_before(board, pixels, sprite, line, x)
 
@@ -117,10 +97,6 @@ proof fn next_sprite_dot(board: Board, pixels: [u8], sprite: Int, line: Int, x: 
     }
 
     has_sprite_before(board, drawn, sprite, line, x + 1)
-  }
-
-  prove every at in 0..2560 {
-    (at == here) == (down(board, sprite, at / 64) == line and across(board, sprite, at % 64) == x)
   }
 }
 

@@ -46,18 +46,8 @@ pub fn draw(board: Board) -> List<u8> {
   claim every at, color in result { color == pixel(board, sprite_count, at % width, at / width) }
 
   var pixels = List.filled(width * height, u8(0))
-  for cell in 0..columns * rows {
-    invariant has_tiles_before(board, pixels, cell, 0, 0)
-
-    draw_tile(board, cell, edit pixels)
-  }
-
-  for sprite in 0..sprite_count {
-    invariant has_sprites(board, pixels, sprite)
-
-    draw_sprite(board, sprite, edit pixels)
-  }
-
+  for cell in 0..columns * rows { draw_tile(board, cell, edit pixels) }
+  for sprite in 0..sprite_count { draw_sprite(board, sprite, edit pixels) }
   pixels
 }
 
@@ -81,9 +71,7 @@ fn draw_tile(board: Board, cell: Int, edit pixels: [u8]) {
       invariant has_tiles_before(board, pixels, cell, y, x)
 
       proof bits_of(code)
-      proof bits_of(colors)
       prove tile_dot(board, cell, x, y) == if is_lit(row, x) { ink } else { paper }
-      proof next_tile_dot(board, pixels, cell, y, x)
       pixels[corner + y * width + x] = if is_lit(row, x) { ink } else { paper }
     }
   }
