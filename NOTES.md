@@ -13,6 +13,8 @@
 4. My answer is right if no test can tell it from the real fault, and wrong otherwise.
 5. No candidate is ruled out by a difference that I couldn't see on my screen.
 6. Every fault shows in some test, and only swapping the faulty part mends it.
+7. Until I give up or mend the board, what I'm told depends on the fault only through my readings,
+   the verdicts on my answers and the results of my swaps.
 
 ## Other rules
 - A job picks its faulty part first, and then one of that part's faults, so timers come up often.

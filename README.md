@@ -36,21 +36,55 @@ A fault is only a mask on the traffic through one part (src/board.stet), so the 
 runs all 16 tests on all 277 boards, takes about a tenth of a second.
 
 ## What's proved
-- The real fault is always among the candidates, whatever tests, answers and swaps came before.
-- A test's reading is the result of running the board that has the planted fault, and the candidates
-  that remain are exactly those that give the same reading. Showing that reading is only tested.
-- Given the candidates, a suggested test separates at least two of them, and there's no suggestion
-  only when no test separates any.
+**The job** (src/job.stet, src/session.stet)
+- The real fault never changes, and is always among the candidates.
+- A test's reading comes from running the board that has the planted fault, and so does its sound.
+  "Same as a good board" is printed exactly when a good board gives that reading. Drawing the
+  reading is only tested.
 - An answer is right exactly when no test tells it from the real fault.
-- The mask for a stuck bit or for joined lines changes those lines as it should, and no others.
+- A swap mends the board, and ends the job, exactly when it's of the faulty part. That rests on some
+  test showing the fault, which is checked as each job starts.
+- A test, an answer or a swap leaves exactly the candidates that would have had the same outcome,
+  and nothing else rules one out. The printed count is the number that's left.
+- The scorecard keeps a true count of tests, hints and wrong answers. Printing it, and judging which
+  parts were wasted, are only tested.
+
+**Hints** (src/advice.stet)
+- A suggested test rules out a candidate whichever fault is real, and there's no suggestion only
+  when no test separates any two.
+- No test leaves fewer candidates on average, and a tie goes to the earliest in the list of tests.
+- The printed hint names that test, how many different readings it has, and the most that it can
+  leave.
+
+**The secret** (src/secrecy.stet)
+- Take two jobs that differ only in their fault. For as long as they get the same readings, verdicts
+  and results of swaps, every reply has the same text. `give up` and the swap that mends the board
+  are meant to name the fault. The proof leaves out how long a reply takes, and the recording of
+  your board's sound. The job's number fixes the fault, so a second run can look it up.
+
+**The board** (src/board.stet, src/pixels.stet, src/tone.stet)
+- A fault changes the lines or the timer that it names as it should, and no other line of any part.
+- Each pixel is the one that the fetched tile and sprite bytes call for, and each sound sample
+  follows from the fetched notes and the timers' ticks. A test can't make another board to run
+  instead. That a write or a fetch passes through the right parts is only tested.
+
+**The command** (src/main.stet)
+- During a job, standard output gets each reply unchanged, and besides them only the greeting, the
+  prompt, the farewell and blank lines. Nothing is saved but the latest reply's sound.
 
 ## What's only tested
-- Memory traffic through the masks matches a wire by wire model, for every fault.
-- The picture, the sound, the timers, the WAV file and the commands are checked on examples.
-- For every fault: some test shows it, only its own part mends it, and following the hints narrows
-  it to one answer within two tests.
-- Readings that differ never print the same, in color or plain text.
-- No test leaves fewer candidates on average than the suggested one, on generated sets of them.
+For all 277 faults:
+- Memory traffic matches a wire by wire model. So does every pattern's reading, and every picture
+  and sound that a stuck bit or joined lines give.
+- Some test shows the fault, and following the hints narrows it to one answer within two tests.
+- Every reading can be read back from the screen, in color or plain text, so readings that differ
+  never print the same.
+- A recording tells no more faults apart than the meter's reading does.
 
-Nothing is proved about panics. Indexes and sums that the compiler can't prove safe are checked at
-run time, as is the rule that the planted fault is one of the 277.
+On examples: the lists of faults and tests, understanding what's typed, what the game and the test
+cards hold, the meter, the list of suspects, the advice after a wrong answer, the wording of a
+fault, and the WAV file.
+
+The proofs are about calls that return, and nothing is proved about panics. Indexes and sums that
+the compiler can't prove safe are checked at run time, as is the rule that the planted fault is one
+of the 277.
