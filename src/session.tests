@@ -43,6 +43,16 @@ test "a fault that no test tells from the real one is the same answer" {
   ]
 }
 
+test "a right answer doesn't put the fault in a part that was just replaced" {
+  var session = session_with("U7 D3 high")
+  _ = session.say("swap U6")
+  expect session.say("answer U6 D3 high").lines() == [
+    "Right! The fault: data bit D3 is stuck high in U7, the tone latch.",
+    "No test can tell that from U6 D3 high, so they're the same answer.",
+    "Now swap the part.",
+  ]
+}
+
 test "either of two faults that look alike names the other" {
   (code, other) = each(("U6 D2 high", "U7 D2 high"), ("U7 D2 high", "U6 D2 high"))
   var session = session_with(code)
