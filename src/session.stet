@@ -94,6 +94,11 @@ fn Session.obey(edit self, wanted: Command) -> Reply {
       and @job.candidates == before.filter(candidate => look_alike(guess, candidate) == is_right)
   }
 
+  // A right answer's reply names the real fault, unless there's still more than one candidate.
+  claim if wanted is :answer(guess) and look_alike(guess, fault) and @job.candidates.size == 1 {
+    result.text.starts_with("Right! The fault: {fault.description()}.")
+  }
+
   // The faulty part can always be swapped, and only that or leaving ends the job.
   claim result.is_last == (wanted is :give_up | :quit or wanted == :swap(fault.part))
   claim if wanted == :swap(fault.part) {

@@ -53,6 +53,32 @@ test "a right answer doesn't put the fault in a part that was just replaced" {
   ]
 }
 
+fn described_in(text: Str) -> List<Fault> {
+  catalog.filter(fault => text.contains(fault.description()))
+}
+
+// Gives each right answer, before and after swapping the parts that only look faulty.
+fn check_right_answers(fault: Fault, alike: [Fault]) {
+  var session = session_with(fault.code())
+  for guess in alike {
+    expect described_in(session.say("answer {guess.code()}")) == alike
+  }
+
+  for other in alike.filter(other => other != fault) { _ = session.say("swap {other.part.label}") }
+  for guess in alike {
+    expect described_in(session.say("answer {guess.code()}")) == [fault]
+  }
+}
+
+test "any right answer describes just the faults that the board can still have" {
+  groups = catalog.group_by(fault => bench.all_tests.map(test => symptom(fault, test)))
+  for _, alike in groups {
+    // Of the faults that look like no other, one for each part will do.
+    if alike.size == 1 and alike[0] != alike[0].part.faults().last() { continue }
+    for fault in alike { check_right_answers(fault, alike) }
+  }
+}
+
 test "either of two faults that look alike names the other" {
   (code, other) = each(("U6 D2 high", "U7 D2 high"), ("U7 D2 high", "U6 D2 high"))
   var session = session_with(code)
