@@ -24,6 +24,7 @@
   likely. A tie goes to memory patterns, then frames, sounds and timers. A swap is never suggested.
 - The only faults that count as one answer are the same stuck bit in the tone RAM and the tone latch.
   They count as two candidates, and swapping the other one's part isn't scored as a waste.
+- A right answer is told the fault if one candidate is left, and otherwise that it's one of the two.
 - A wrong answer, and a swap that doesn't help, rule out candidates too. `good` and `try` don't.
 - A job ends with the right swap, even with no answer. Naming the fault doesn't end it.
 - The scorecard counts `suspects` as a hint, but not a `hint` that has no test to suggest. Swapping a

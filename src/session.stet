@@ -221,7 +221,7 @@ fn progress(candidates: [Fault]) -> Text {
 fn Session.answer(edit self, guess: Fault) -> Reply {
   if @job.answer(guess) {
     @card.is_diagnosed = true
-    return Reply { text: "Right! {explain(guess)}Now swap the part.\n" }
+    return Reply { text: "Right! {diagnosis(@job.candidates)}" }
   }
 
   @card.wrong_answers += 1
@@ -231,6 +231,16 @@ fn Session.answer(edit self, guess: Fault) -> Reply {
   }
 
   Reply { text: "No. {progress(@job.candidates)}\n{reason}\n" }
+}
+
+// A right answer may name a sound part that only looks faulty, so this goes by the candidates.
+fn diagnosis(candidates: [Fault]) -> Text {
+  claim if candidates is [only] { result.starts_with("The fault: {only.description()}.") }
+
+  if candidates is [only] { return "{explain(only)}Now swap the part.\n" }
+  lines = candidates.map(candidate => "  {candidate.description()}\n")
+  "The fault is one of these, and no test can tell which:\n{lines.join("")}"
+    + "Now swap one of their parts, and the other if the board still fails.\n"
 }
 
 fn Session.swap(edit self, part: Part) -> Reply {
@@ -251,6 +261,8 @@ fn Session.swap(edit self, part: Part) -> Reply {
 }
 
 fn explain(fault: Fault) -> Text {
+  claim result.starts_with("The fault: {fault.description()}.")
+
   var text = "The fault: {fault.description()}.\n"
   for other in catalog {
     if other != fault and look_alike(other, fault) {

@@ -37,9 +37,10 @@ test "a fault that no test tells from the real one is the same answer" {
   expect session.say("memory tiles zeros")
     .ends_with("2 candidates are left, and they're the same answer.\n")
   expect session.say("answer U7 D2 high").lines() == [
-    "Right! The fault: data bit D2 is stuck high in U7, the tone latch.",
-    "No test can tell that from U6 D2 high, so they're the same answer.",
-    "Now swap the part.",
+    "Right! The fault is one of these, and no test can tell which:",
+    "  data bit D2 is stuck high in U6, the tone RAM",
+    "  data bit D2 is stuck high in U7, the tone latch",
+    "Now swap one of their parts, and the other if the board still fails.",
   ]
 }
 
@@ -71,6 +72,7 @@ fn check_right_answers(fault: Fault, alike: [Fault]) {
 }
 
 test "any right answer describes just the faults that the board can still have" {
+  set_time_limit(120s)
   groups = catalog.group_by(fault => bench.all_tests.map(test => symptom(fault, test)))
   for _, alike in groups {
     // Of the faults that look like no other, one for each part will do.
