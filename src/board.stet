@@ -163,6 +163,13 @@ pub proof fn only_the_stopped_timer_is_still(stopped: Timer, timer: Timer, cycle
   claim Board.with_fault(fault).ticks(timer, cycle) == (is_due and timer != stopped)
 }
 
+// No fault in a memory's traffic reaches a timer.
+pub proof fn wiring_faults_leave_the_timers_alone(fault: Fault, timer: Timer, cycle: Size) {
+  require fault.part.address_lines > 0
+
+  claim Board.with_fault(fault).ticks(timer, cycle) == Board.good().ticks(timer, cycle)
+}
+
 // Counts the ticks that come out of the timer in this many clock cycles.
 pub inline fn Board.count_ticks(self, timer: Timer, cycles: Size) -> Int {
   claim result == range_list(0, cycles).count(cycle => @ticks(timer, cycle))

@@ -39,6 +39,11 @@ claim before Session.respond(_, line) {
   last io.Reader.read_line returned some(typed) and line == typed.utf8_lossy()
 }
 
+// Nothing more is read once a reply has ended the job.
+claim before io.Reader.read_line(_, _) {
+  not (last Session.respond returned reply and reply.is_last)
+}
+
 // The only file that's saved is the sound of the latest reply.
 claim before io.save(_, contents, _) {
   last Session.respond returned reply

@@ -28,6 +28,11 @@ pub data Reply { text: Text, sound: List<u8>? = none, is_last: Bool = false }
 pub fn Session.new(job_number: Int, style: Style) -> Session {
   claim result.job.planted() == job.fault_for(job_number) and result.job.candidates == catalog
 
+  // The fault is nowhere but in the job, and the scorecard starts empty.
+  claim result.job_number == job_number and result.style == style and result.seen.is_empty()
+  claim result.card
+    == Scorecard { tests: 0, hints: 0, wrong_answers: 0, needless_swaps: [], is_diagnosed: false }
+
   Session { job_number, job: Job.new(job.fault_for(job_number)), style }
 }
 
