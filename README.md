@@ -38,10 +38,11 @@ runs all 16 tests on all 277 boards, takes about a tenth of a second.
 ## What's proved
 **The job** (src/job.stet, src/session.stet)
 - The real fault never changes, and is always among the candidates.
-- A test's reading comes from running the board that has the planted fault, and so does its sound.
-  "Same as a good board" is printed exactly when a good board gives that reading. Drawing the
-  reading is only tested.
-- An answer is right exactly when no test tells it from the real fault.
+- Each test is given the board that has the planted fault, and you get that test's reading and sound.
+  "Same as a good board" is printed exactly when a good board gives that reading. What a test does
+  with the board, and drawing the reading, are only tested.
+- An answer is right exactly when no test tells it from the real fault. If it leaves one candidate,
+  the reply names the real fault. Listing both, when it leaves two, is only tested.
 - A swap mends the board, and ends the job, exactly when it's of the faulty part. That rests on some
   test showing the fault, which is checked as each job starts.
 - A test, an answer or a swap leaves exactly the candidates that would have had the same outcome,
@@ -64,13 +65,14 @@ runs all 16 tests on all 277 boards, takes about a tenth of a second.
 
 **The board** (src/board.stet, src/pixels.stet, src/tone.stet)
 - A fault changes the lines or the timer that it names as it should, and no other line of any part.
-- Each pixel is the one that the fetched tile and sprite bytes call for, and each sound sample
-  follows from the fetched notes and the timers' ticks. A test can't make another board to run
-  instead. That a write or a fetch passes through the right parts is only tested.
+- The picture circuit draws each pixel that the fetched tile and sprite bytes call for, and the tone
+  unit makes each sample from the fetched notes and the timers' ticks. That a write or a fetch passes
+  through the right parts is only tested.
 
 **The command** (src/main.stet)
 - During a job, standard output gets each reply unchanged, and besides them only the greeting, the
-  prompt, the farewell and blank lines. Nothing is saved but the latest reply's sound.
+  prompt, the farewell and blank lines. Nothing is saved but the latest reply's sound, and no command
+  is read after the job ends.
 
 ## What's only tested
 For all 277 faults:
