@@ -4,7 +4,17 @@
 - **Is swapping a part a test?** The spec says that faults which no test distinguishes are the same
   answer, and a swap would tell any two parts apart. Here a swap is a repair and not a test, since
   the point is to read symptoms before replacing parts. So two faults in different parts can be the
-  same answer, though only a new part in the right place mends the board.
+  same answer, though only a new part in the right place mends the board. `answer U6 D3 high` is
+  even right after a new U6 has failed to mend U7's stuck bit. If a swap were a test, it'd be wrong.
+- **Should the scorecard be hard to fool?** `give up` tells a job's fault, and running the same job
+  again with just the answer and the swap earns "A master's repair: you read the fault from its
+  symptoms alone", beside "0 tests". That does no harm in practice runs. If the scorecard is used to
+  grade apprentices, it could ask for readings that narrow the fault to one answer.
+- **Should `--sound` refuse a file that's in use?** It replaces whatever file it names, even the one
+  that the commands come from or the output goes to, as in `--sound log > log`, with no warning. It
+  reports that it can't save to a pipe, so it can't feed a player directly.
+- **Should a terminal without 256 colors get plain pictures by itself?** Even with `TERM=dumb` it gets
+  color codes, and can't show the picture, unless there's `--style plain` or `NO_COLOR`.
 
 ## Rules that must always hold
 1. Every symptom that I'm shown comes from running the faulty board.
