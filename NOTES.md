@@ -1,22 +1,10 @@
 # Notes
 
 ## Open questions
-- **Is swapping a part a test?** The spec says that faults which no test distinguishes are the same
-  answer, and a swap would tell any two parts apart. Here a swap is a repair and not a test, since
-  the point is to read symptoms before replacing parts. So two faults in different parts can be the
-  same answer, though only a new part in the right place mends the board. `answer U6 D3 high` is
-  even right after a new U6 has failed to mend U7's stuck bit. If a swap were a test, it'd be wrong.
-- **Should the scorecard be hard to fool?** `give up` tells a job's fault, and running the same job
-  again with just the answer and the swap earns "A master's repair: you read the fault from its
-  symptoms alone", beside "0 tests". That does no harm in practice runs. If the scorecard is used to
-  grade apprentices, it could ask for readings that narrow the fault to one answer.
-- **Should `--sound` refuse a file that's in use?** It replaces whatever file it names, even the one
-  that the commands come from or the output goes to, as in `--sound log > log`, with no warning. It
-  reports that it can't save to a pipe, so it can't feed a player directly.
-- **Should a terminal without 256 colors get plain pictures by itself?** Even with `TERM=dumb` it gets
-  color codes, and can't show the picture, unless there's `--style plain` or `NO_COLOR`.
+None.
 
 ## Rules that must always hold
+Each probe is a test, in these rules and the others, except on the scorecard. A swap isn't a test.
 1. Every symptom that I'm shown comes from running the faulty board.
 2. The real fault is always among the candidates.
 3. A suggested test separates at least two candidates, and I get one whenever there is one.
@@ -25,20 +13,41 @@
 6. Every fault shows in some test, and only swapping the faulty part mends it.
 7. Until I give up or mend the board, what I'm told depends on the fault only through my readings,
    the verdicts on my answers and the results of my swaps.
+8. Every probe reading comes from the faulty board's own traffic, and a faulty line reads as good
+   until its signal reaches the faulty part.
+9. Following the hints always ends with exactly one candidate, the real fault, within three tests or
+   probes.
 
 ## Other rules
 - A job picks its faulty part first, and then one of that part's faults, so timers come up often.
 - Every test starts from a board that was just switched on, with the same junk in its RAM.
 - Of two joined address lines, a low one pulls the other down.
 - The most revealing test is the one that leaves the fewest candidates on average, if all are equally
-  likely. A tie goes to memory patterns, then frames, sounds and timers. A swap is never suggested.
-- The only faults that count as one answer are the same stuck bit in the tone RAM and the tone latch.
-  They count as two candidates, and swapping the other one's part isn't scored as a waste.
-- A right answer is told the fault if one candidate is left, and otherwise that it's one of the two.
+  likely. A tie goes to memory patterns, then frames, sounds and timers, and then to probes by part,
+  each part's D0 to D7 before its A0 to A7. A swap is never suggested.
+- A probe writes the checker pattern from address 0 up to the whole of the part's RAM (the tile RAM,
+  for U1), and then the picture or sound circuit fetches each address once. U1's pins are watched
+  during the writes, and all others during the fetches.
+- In a fetch, the address passes through the latch and then the RAM, and the data through the RAM and
+  then the latch. A pin shows its line as it leaves that part, after that part's own fault.
+- A probe reads `Steady low` if the line is never high, `Steady high` if it always is, and otherwise
+  `Pulsing`, with a count of the accesses in which it was high.
+- Anything after `probe` but a part and then one of its lines gets advice on probes, and costs
+  nothing. That goes for `good` and `try` too, but a `try` with a bad fault is told of that first.
+- Some test tells any two faults apart, so each has just one right answer, and every swap that doesn't
+  mend the board is a wasted part.
 - A wrong answer, and a swap that doesn't help, rule out candidates too. `good` and `try` don't.
 - A job ends with the right swap, even with no answer. Naming the fault doesn't end it.
 - The scorecard counts `suspects` as a hint, but not a `hint` that has no test to suggest. Swapping a
   part that's already new costs nothing.
+- The scorecard counts probes of your own board apart from tests, repeats included.
+- The verdict is the first of these that applies: a part was wasted; the fault was never named; it was
+  a guess, since more than one candidate was left just before the first right answer; it was hunting,
+  with more than four probes; it was a sound repair, with a hint or a wrong answer; it was a master's.
+- The scorecard is for practice, and doesn't catch someone who looks a job up and runs it again.
+- The first hint takes under half a second.
+- `--sound` replaces the file that it's given, whatever that is.
+- A terminal without color needs `--style plain`.
 - `quit` and the end of the input keep the fault secret. Nothing is saved between runs.
 - A mistyped command gets advice, and the job goes on.
 - The exit code is 0 whether or not the board was mended, 2 for a bad option, and 1 if input or
