@@ -115,6 +115,15 @@ pub proof fn only_the_faulty_part_matters(fault: Fault, part: Part) {
 
 fn Board.masks_of(self, part: Part) -> Masks { @masks[Int(part)] }
 
+// What's on a part's pins during one access: each line as it leaves that part.
+pub data Signals { address: u8, byte: u8 }
+
+// What leaves the bus buffer as the processor writes a byte.
+pub fn Board.trace_write(self, address: u8, byte: u8) -> Signals {
+  bus = @masks_of(:bus_buffer)
+  Signals { address: bus.pass_address(address), byte: bus.pass_data(byte) }
+}
+
 // The processor writes these bytes one at a time, from address 0 up.
 pub fn Board.load(edit self, memory: Memory, bytes: [u8]) {
   require bytes.size <= 1 << memory.ram.address_lines
@@ -125,28 +134,41 @@ pub fn Board.load(edit self, memory: Memory, bytes: [u8]) {
     other == memory or @cells[Int(other)] == (old @cells)[Int(other)]
   }
 
-  bus = @masks_of(:bus_buffer)
   ram = @masks_of(memory.ram)
   for address, byte in bytes {
-    @cells[Int(memory)][ram.pass_address(bus.pass_address(u8(address)))] = bus.pass_data(byte)
+    bus = @trace_write(u8(address), byte)
+    @cells[Int(memory)][ram.pass_address(bus.address)] = bus.byte
   }
 }
 
 // The processor reads a byte back.
 pub fn Board.read_back(self, memory: Memory, address: u8) -> u8 {
-  @read_through(:bus_buffer, memory, address)
+  @read_through(:bus_buffer, memory, address).outer.byte
 }
 
 // The picture or sound circuit reads a byte.
 pub fn Board.fetch(self, memory: Memory, address: u8) -> u8 {
+  @trace_fetch(memory, address).outer.byte
+}
+
+// A read's address goes in through an outer part, the latch or the bus buffer, and then the RAM.
+// Its data comes back the other way.
+pub data ReadTrace { outer: Signals, ram: Signals }
+
+pub fn Board.trace_fetch(self, memory: Memory, address: u8) -> ReadTrace {
   @read_through(memory.latch, memory, address)
 }
 
-fn Board.read_through(self, part: Part, memory: Memory, address: u8) -> u8 {
+fn Board.read_through(self, part: Part, memory: Memory, address: u8) -> ReadTrace {
   outer = @masks_of(part)
   ram = @masks_of(memory.ram)
-  cell = @cells[Int(memory)][ram.pass_address(outer.pass_address(address))]
-  outer.pass_data(ram.pass_data(cell))
+  outer_address = outer.pass_address(address)
+  ram_address = ram.pass_address(outer_address)
+  ram_byte = ram.pass_data(@cells[Int(memory)][ram_address])
+  ReadTrace {
+    outer: Signals { address: outer_address, byte: outer.pass_data(ram_byte) },
+    ram: Signals { address: ram_address, byte: ram_byte },
+  }
 }
 
 // Whether a tick comes out of the timer at the end of this clock cycle.

@@ -116,6 +116,24 @@ test "joined lines make three addresses share a cell" {
   expect List.filled_by(4, address => board.fetch(:tiles, u8(address))) == [12, 12, 12, 13]
 }
 
+test "a write leaves the bus buffer with that part's fault, and no other's" {
+  expect broken("U1 D7 high").trace_write(1, 2) == Signals { address: 1, byte: 0x82 }
+  expect broken("U1 A0 A1").trace_write(1, 2) == Signals { address: 0, byte: 2 }
+  expect broken(each("U2 D7 high", "U2 A0 A1")).trace_write(1, 2) == Signals { address: 1, byte: 2 }
+}
+
+test "a fetch's address meets the latch first, and its data meets the RAM first" {
+  (code, at_latch, at_ram) = each(
+    ("U3 A0 A1", Signals { address: 0, byte: 10 }, Signals { address: 0, byte: 10 }),
+    ("U2 A0 A1", Signals { address: 1, byte: 11 }, Signals { address: 0, byte: 11 }),
+    ("U2 D0 low", Signals { address: 1, byte: 10 }, Signals { address: 1, byte: 10 }),
+    ("U3 D0 low", Signals { address: 1, byte: 10 }, Signals { address: 1, byte: 11 }),
+  )
+  var board = broken(code)
+  board.load(:tiles, [10, 11])
+  expect board.trace_fetch(:tiles, 1) == ReadTrace { outer: at_latch, ram: at_ram }
+}
+
 test "a stopped timer leaves the others ticking" {
   board = broken("U9 fade")
   expect Timer.all.map(timer => board.count_ticks(timer, clock_hz)) == [32, 2, 8000, 0, 8]
