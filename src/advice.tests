@@ -1,17 +1,18 @@
 import ./faults { catalog }
-import ./helpers { fault_named }
+import ./helpers { fault_named, pin_named }
 
 fn suggest_for(codes: [Str]) -> Test? { suggest(codes.map(code => fault_named(code))) }
 
 test "there's no suggestion when there's nothing to separate" {
   expect suggest_for([]) is none
   expect suggest_for(["U2 D0 low"]) is none
-  expect suggest_for(["U6 D0 low", "U7 D0 low"]) is none
+  expect suggest_for(["U6 D0 low", "U6 D0 low"]) is none
 }
 
 test "the suggestion is a test that looks at the right part" {
   expect suggest_for(["U1 D3 high", "U2 D3 high"]) == :memory(:sprites, :zeros)
   expect suggest_for(["U8 frame", "U9 fade", "U9 tempo", "U8 blink"]) == :timers
+  expect suggest_for(["U6 D0 low", "U7 D0 low"]) == :probe(pin_named("U6 D0"))
 }
 
 // The slow and obvious score: for each fault that might be real, how many would be left?
@@ -44,7 +45,7 @@ test "that's so of all the faults, and of each part's" {
 // Follows the suggestions for every fault at once, and returns the most tests that any needs.
 fn longest_diagnosis(candidates: [Fault]) -> Int {
   test = suggest(candidates) else {
-    expect candidates.all(candidate => bench.look_alike(candidate, candidates[0]))
+    expect candidates.size == 1
     return 0
   }
 
@@ -53,6 +54,6 @@ fn longest_diagnosis(candidates: [Fault]) -> Int {
   1 + (groups.map(group => longest_diagnosis(group)).max() else panic("there are groups"))
 }
 
-test "following the suggestions finds any fault within two tests" {
-  expect longest_diagnosis(catalog) == 2
+test "following the suggestions leaves just the real fault, within three tests or probes" {
+  expect longest_diagnosis(catalog) == 3
 }

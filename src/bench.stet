@@ -2,6 +2,7 @@
 // always gives the same reading for a test.
 import ./board { Board, Memory, clock_hz }
 import ./faults { Fault, Timer }
+import ./probe { Pin, all_pins }
 import ./screens { Screen }
 import ./tone { Melody, Note }
 import ./video
@@ -17,7 +18,7 @@ pub fn Pattern.byte_at(self, address: u8) -> u8 {
   }
 }
 
-pub type Test = memory(Memory, Pattern) | frame(Screen) | sound(Melody) | timers
+pub type Test = memory(Memory, Pattern) | frame(Screen) | sound(Melody) | timers | probe(Pin)
 
 // The tone RAM is missing, because the processor can only write to it.
 const readable: List<Memory> = [:tiles, :sprites]
@@ -33,6 +34,7 @@ fn list_tests() -> List<Test> {
   for screen in Screen.all { tests.push(:frame(screen)) }
   for melody in Melody.all { tests.push(:sound(melody)) }
   tests.push(:timers)
+  for pin in all_pins { tests.push(:probe(pin)) }
   tests
 }
 
@@ -43,6 +45,7 @@ pub fn Test.command(self) -> Text {
     :frame(screen) => "frame {screen.name}"
     :sound(melody) => "sound {melody.name}"
     :timers => "timers"
+    :probe(pin) => "probe {pin.code()}"
   }
 }
 
@@ -52,6 +55,7 @@ pub type Reading =
   | picture(List<u8>)          // each pixel's color
   | notes(Melody, List<Note>)  // what the meter heard in each beat
   | rates(List<Int>)           // each timer's ticks in a second
+  | pulses(Int, Int)           // in how many accesses a pin was high, and how many there were
 
 pub fn run(switched_on: Board, test: Test) -> Reading {
   // A test has no board but the one that it's given, so it can't get around the fault.
@@ -71,6 +75,11 @@ pub fn run(switched_on: Board, test: Test) -> Reading {
     }
     :sound(melody) => :notes(melody, tone.measure(record(board, melody)))
     :timers => :rates(Timer.all.map(timer => board.count_ticks(timer, clock_hz)))
+    :probe(pin) => {
+      size = 1 << pin.part.address_lines
+      bytes = List.filled_by(size, address => Pattern.checker.byte_at(u8(address)))
+      :pulses(probe.count_high(board, pin, bytes), size)
+    }
   }
 }
 

@@ -2,8 +2,8 @@ import ./faults { catalog }
 import ./helpers { broken }
 
 // Hints break their ties by this order.
-test "the tests are the memory patterns, and then frames, sounds and timers" {
-  expect all_tests.map(test => test.command()) == [
+test "the tests are the memory patterns, and then frames, sounds, timers and probes" {
+  expect all_tests[..16].map(test => test.command()) == [
     "memory tiles zeros",
     "memory tiles ones",
     "memory tiles checker",
@@ -21,6 +21,8 @@ test "the tests are the memory patterns, and then frames, sounds and timers" {
     "sound scale",
     "timers",
   ]
+
+  expect all_tests[16..] == all_pins.map(pin => Test.probe(pin))
 }
 
 test "a stuck bit shows only in a pattern that drives it the other way" {
@@ -72,9 +74,15 @@ test "joined lines in the tile latch repeat columns" {
 
 fn all_readings(board: Board) -> List<Reading> { all_tests.map(test => run(board, test)) }
 
-test "every fault shows, and only the tone unit's stuck bits look alike" {
+test "every fault shows, and no two look alike" {
   groups = catalog.group_by(fault => all_readings(Board.with_fault(fault)))
-  expect not groups.has(all_readings(Board.good()))
+  expect not groups.has(all_readings(Board.good())) and groups.size == catalog.size
+}
+
+test "every fault shows without a probe, and only the tone unit's stuck bits need one" {
+  tests = all_tests.filter(test => test is not :probe(_))
+  groups = catalog.group_by(fault => tests.map(test => symptom(fault, test)))
+  expect not groups.has(tests.map(test => run(Board.good(), test)))
 
   alike = groups.values().filter(group => group.size > 1)
   expect alike.size == 16

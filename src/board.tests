@@ -1,6 +1,7 @@
 import ./bench
 import ./faults { catalog }
 import ./helpers { broken }
+import ./probe
 import ./screens
 import ./tone
 import ./video
@@ -93,6 +94,48 @@ test "each faulty sound is what a good board plays from the model's garbled byte
     samples = tone.play(board)
     expect bench.record(Board.with_fault(fault), melody) == samples
     expect bench.symptom(fault, :sound(melody)) == :notes(melody, tone.measure(samples))
+  }
+}
+
+// The address and the data that leave a part in each access of a probe.
+fn plain_pins(fault: Fault, part: Part) -> List<(u8, u8)> {
+  (ram, latch, size) = match part {
+    :sprite_ram | :sprite_latch => (Part.sprite_ram, Part.sprite_latch, 256)
+    :tone_ram | :tone_latch => (Part.tone_ram, Part.tone_latch, 32)
+    else => (Part.tile_ram, Part.tile_latch, 256)
+  }
+
+  var cells = junk, pins = List<(u8, u8)>()
+  for address in 0..size {
+    at = plain_address(fault, :bus_buffer, u8(address))
+    byte = plain_data(fault, :bus_buffer, if address % 2 == 0 { 0x55 } else { 0xaa })
+    if part == :bus_buffer { pins.push((at, byte)) }
+    cells[plain_address(fault, ram, at)] = byte
+  }
+
+  for address in 0..size {
+    after_latch = plain_address(fault, latch, u8(address))
+    after_ram = plain_address(fault, ram, after_latch)
+    byte = plain_data(fault, ram, cells[after_ram])
+    if part == ram { pins.push((after_ram, byte)) }
+    if part == latch { pins.push((after_latch, plain_data(fault, latch, byte))) }
+  }
+
+  pins
+}
+
+test "each probe reads as the wire by wire model says, for every fault" {
+  part = each(Part.all[..7])
+  for fault in catalog {
+    levels = plain_pins(fault, part).map(((address, byte)) => (wires(address), wires(byte)))
+    for pin in probe.all_pins.filter(pin => pin.part == part) {
+      high = levels.count(((address, byte)) => match pin.wire {
+        :data_bit(line) => byte[line]
+        :address_line(line) => address[line]
+      })
+
+      expect bench.symptom(fault, :probe(pin)) == :pulses(high, levels.size)
+    }
   }
 }
 

@@ -20,6 +20,7 @@ pub table Mistake | advice: Str {
   unknown_test    | "That isn't a test. Type `help` for the list."
   unknown_fault   | "The board has no such fault. Name one like U2 D3 high, U5 A1 A4 or U9 tempo."
   unknown_part    | "Name one part, from U1 to U9, as in `swap U4`."
+  unknown_pin     | "Name a part from U1 to U7 and one of its lines, as in `probe U3 A5`."
   incomplete_try  | "Name a fault and a test, as in `try U2 D3 high on memory tiles zeros`."
 }
 
@@ -36,6 +37,9 @@ pub const help = """
                         RAM is tiles or sprites
                         PATTERN is zeros, ones, checker or address
     timers              count each timer's ticks
+    probe PART LINE     count how often one pin is high, as in probe U3 A5
+                        PART is U1 to U7
+                        LINE is D0 to D7 or A0 to A7 (A0 to A4 on U6 and U7)
   Repair
     answer FAULT        name the fault, and hear whether you're right
     swap PART           fit a new part (U1 to U9); the right one ends the job
@@ -72,14 +76,15 @@ pub fn parse(line: Str) -> Command {
       on = words.find("on") else fail Mistake.incomplete_try
       :run_with(parse_fault(words[1..on]), parse_test(words[on + 1..]))
     }
-    ["memory" | "frame" | "sound" | "timers", ..] => :run(parse_test(words))
+    ["memory" | "frame" | "sound" | "timers" | "probe", ..] => :run(parse_test(words))
     else => fail Mistake.unknown_command
   }
 }
 
 fn parse_test(words: [Str]) -> Test {
   wanted = words.join(" ")
-  all_tests.first_where(test => test.command() == wanted) else fail Mistake.unknown_test
+  mistake: Mistake = if words is ["probe", ..] { :unknown_pin } else { :unknown_test }
+  all_tests.first_where(test => test.command().equals_no_case_ascii(wanted)) else fail mistake
 }
 
 fn parse_fault(words: [Str]) -> Fault { Fault.parse(words) else fail Mistake.unknown_fault }

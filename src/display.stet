@@ -13,6 +13,7 @@ pub fn show(reading: Reading, style: Style) -> Text {
     :picture(pixels) => if style == :color { color_picture(pixels) } else { plain_picture(pixels) }
     :notes(melody, notes) => show_notes(melody, notes)
     :rates(rates) => show_rates(rates)
+    :pulses(high, accesses) => show_pulses(high, accesses)
   }
 }
 
@@ -111,4 +112,16 @@ fn show_rates(rates: [Int]) -> Text {
   }
 
   text
+}
+
+fn show_pulses(high: Int, accesses: Int) -> Text {
+  state = if high == 0 {
+    "Steady low"
+  } else if high == accesses {
+    "Steady high"
+  } else {
+    "Pulsing"
+  }
+
+  "{state}: high for {high} of {accesses} accesses.\n"
 }

@@ -26,6 +26,17 @@ test "a timer's rate is shown beside its rating" {
   ]
 }
 
+test "a pin is steady only if it's never high or always high" {
+  (high, accesses, line) = each(
+    (0, 256, "Steady low: high for 0 of 256 accesses.\n"),
+    (1, 256, "Pulsing: high for 1 of 256 accesses.\n"),
+    (32, 256, "Pulsing: high for 32 of 256 accesses.\n"),
+    (255, 256, "Pulsing: high for 255 of 256 accesses.\n"),
+    (32, 32, "Steady high: high for 32 of 32 accesses.\n"),
+  )
+  expect show(:pulses(high, accesses), each(Style.all)) == line
+}
+
 test "a picture in color has two pixels to a character" {
   var pixels = List.filled(width * height, u8(0))
   pixels[width + 1] = 7
@@ -129,6 +140,10 @@ fn read_screen(text: Str, test: bench.Test, style: Style) -> Reading {
     :frame(_) => :picture(if style == :color { read_color(text) } else { read_plain(text) })
     :sound(melody) => :notes(melody, read_notes(text, melody))
     :timers => :rates(text.lines()[1..].map(line => number(line.words().list()[2])))
+    :probe(_) => {
+      numbers = text.words().filter_map(word => word.parse_digits(10))
+      :pulses(numbers[0], numbers[1])
+    }
   }
 }
 

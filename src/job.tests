@@ -14,11 +14,11 @@ test "each test narrows the candidates, even one that passes" {
   expect codes(job) == ["U2 D3 high"]
 }
 
-test "a wrong answer rules out that fault, and those that look like it" {
+test "a wrong answer rules out just that fault" {
   var job = Job.new(fault_named("U9 fade"))
   expect not job.answer(fault_named("U6 D1 low"))
   expect catalog.filter(fault => not job.candidates.has(fault)).map(fault => fault.code())
-    == ["U6 D1 low", "U7 D1 low"]
+    == ["U6 D1 low"]
 }
 
 test "only a new part in the faulty place mends the board" {
@@ -40,8 +40,9 @@ test "every fault makes a job, which its own part mends" {
   }
 }
 
-test "a right answer leaves only the faults that look like it" {
+test "a stuck bit in the tone RAM and the same one in its latch are different answers" {
   var job = Job.new(fault_named("U7 D1 low"))
-  expect job.answer(fault_named("U6 D1 low"))
-  expect codes(job) == ["U6 D1 low", "U7 D1 low"]
+  expect not job.answer(fault_named("U6 D1 low"))
+  expect job.answer(fault_named("U7 D1 low"))
+  expect codes(job) == ["U7 D1 low"]
 }

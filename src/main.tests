@@ -21,8 +21,7 @@ test "a mistake doesn't end the job, and giving up names the fault" with scenari
   with_tool(() => {
     expect run_command("--job 7", input: concat([[0xff, '\n'], "give up"])) == CommandResult {
       stdout: "{greeting}\nThat isn't a command. Type `help` for the list.\n\n"
-        + "The fault: data bit D3 is stuck high in U7, the tone latch.\n"
-        + "No test can tell that from U6 D3 high, so they're the same answer.\n",
+        + "The fault: data bit D3 is stuck high in U7, the tone latch.\n",
     }
   })
 }

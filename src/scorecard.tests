@@ -1,9 +1,9 @@
 import ./helpers { fault_named }
 
-test "swapping the other of two parts that no test tells apart isn't a waste" {
+test "swapping the wrong one of the tone RAM and its latch is a waste" {
   (swapped, faulty) = each((Part.tone_ram, "U7"), (Part.tone_latch, "U6"))
   card = Scorecard { needless_swaps: [swapped] }
-  expect card.wasted_parts(fault_named("{faulty} D0 low")) == 0
+  expect card.wasted_parts(fault_named("{faulty} D0 low")) == 1
   expect card.wasted_parts(fault_named("{faulty} A0 A1")) == 1
   expect card.wasted_parts(fault_named("U1 D0 low")) == 1
 }

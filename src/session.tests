@@ -1,4 +1,5 @@
 import ./helpers { fault_named }
+import ./probe
 
 fn session_with(code: Str) -> Session {
   Session { ..Session.new(1, :plain), job: Job.new(fault_named(code)) }
@@ -27,65 +28,68 @@ test "a hint names a test until none would help" {
 
 test "looking at other boards rules nothing out" {
   var session = session_with("U2 D3 high")
-  _ = session.say(each("good frame game", "try U2 D3 high on frame game"))
+  _ = session.say(
+    each(
+      "good frame game",
+      "try U2 D3 high on frame game",
+      "good probe U2 D3",
+      "try U2 D3 high on probe U2 D3",
+    )
+  )
   expect session.job.candidates == faults.catalog
 }
 
-test "a fault that no test tells from the real one is the same answer" {
-  var session = session_with(each("U6 D2 high", "U7 D2 high"))
+test "a probe tells a stuck bit in the tone RAM from one in its latch" {
+  (code, reading, comparison) = each(
+    ("U6 D2 high", "Steady high: high for 32 of 32 accesses.", "Differs from"),
+    ("U7 D2 high", "Pulsing: high for 16 of 32 accesses.", "Same as"),
+  )
+  var session = session_with(code)
   expect session.say("sound scale").ends_with("3 candidates are left.\n")  // U1 sounds the same.
-  expect session.say("memory tiles zeros")
-    .ends_with("2 candidates are left, and they're the same answer.\n")
-  expect session.say("answer U7 D2 high").lines() == [
-    "Right! The fault is one of these, and no test can tell which:",
+  expect session.say("memory tiles zeros").ends_with("2 candidates are left.\n")
+  expect session.say("hint").starts_with("Try `probe U6 D2`.")
+  expect session.say("probe u6 d2").lines()
+    == ["[probe U6 D2, on your board]", reading, "{comparison} a good board. 1 candidate is left."]
+  expect session.job.candidates == [fault_named(code)]
+}
+
+// No two of the board's faults look alike, so no session gets this reply.
+test "a right answer that left two candidates would list both" {
+  expect diagnosis([fault_named("U6 D2 high"), fault_named("U7 D2 high")]).lines() == [
+    "The fault is one of these, and no test can tell which:",
     "  data bit D2 is stuck high in U6, the tone RAM",
     "  data bit D2 is stuck high in U7, the tone latch",
     "Now swap one of their parts, and the other if the board still fails.",
   ]
 }
 
-test "a right answer doesn't put the fault in a part that was just replaced" {
+test "an answer that puts the fault in a part that was just replaced is wrong" {
   var session = session_with("U7 D3 high")
   _ = session.say("swap U6")
-  expect session.say("answer U6 D3 high").lines() == [
-    "Right! The fault: data bit D3 is stuck high in U7, the tone latch.",
-    "No test can tell that from U6 D3 high, so they're the same answer.",
-    "Now swap the part.",
-  ]
+  expect session.say("answer U6 D3 high").starts_with("No. ")
+  expect session.say("answer U7 D3 high").lines()
+    == ["Right! The fault: data bit D3 is stuck high in U7, the tone latch.", "Now swap the part."]
 }
 
 fn described_in(text: Str) -> List<Fault> {
   catalog.filter(fault => text.contains(fault.description()))
 }
 
-// Gives each right answer, before and after swapping the parts that only look faulty.
-fn check_right_answers(fault: Fault, alike: [Fault]) {
-  var session = session_with(fault.code())
-  for guess in alike {
-    expect described_in(session.say("answer {guess.code()}")) == alike
-  }
-
-  for other in alike.filter(other => other != fault) { _ = session.say("swap {other.part.label}") }
-  for guess in alike {
-    expect described_in(session.say("answer {guess.code()}")) == [fault]
+test "a right answer describes just the real fault" {
+  part = each(Part.all)
+  for fault in part.faults() {
+    // Apart from the stuck bits that only a probe tells apart, one fault for each part will do.
+    needs_probe = part is :tone_ram | :tone_latch and fault.defect is :stuck(_, _)
+    if not needs_probe and fault != part.faults().last() { continue }
+    var session = session_with(fault.code())
+    expect described_in(session.say("answer {fault.code()}")) == [fault]
   }
 }
 
-test "any right answer describes just the faults that the board can still have" {
-  set_time_limit(120s)
-  groups = catalog.group_by(fault => bench.all_tests.map(test => symptom(fault, test)))
-  for _, alike in groups {
-    // Of the faults that look like no other, one for each part will do.
-    if alike.size == 1 and alike[0] != alike[0].part.faults().last() { continue }
-    for fault in alike { check_right_answers(fault, alike) }
-  }
-}
-
-test "either of two faults that look alike names the other" {
-  (code, other) = each(("U6 D2 high", "U7 D2 high"), ("U7 D2 high", "U6 D2 high"))
+test "giving up names one fault, even of two that sound alike" {
+  code = each("U6 D2 high", "U7 D2 high")
   var session = session_with(code)
-  expect session.say("give up").lines()[1..]
-    == ["No test can tell that from {other}, so they're the same answer."]
+  expect session.say("give up") == "The fault: {fault_named(code).description()}.\n"
 }
 
 test "a wrong answer points to the reading that contradicts it, if there's one" {
@@ -139,8 +143,15 @@ test "the longer replies fit a terminal of 80 columns" {
 }
 
 type FaultIndex = Int where 0 <= it < catalog.size
-type TestIndex = Int where 0 <= it < bench.all_tests.size
-type Move = run(TestIndex) | answer(FaultIndex) | swap(Part) | hint | noise(Text)
+type PinIndex = Int where 0 <= it < probe.all_pins.size
+
+// Probes are a move of their own, since there are so many that they'd crowd out the other tests.
+type TestIndex = Int where 0 <= it < bench.all_tests.size - probe.all_pins.size
+type Move = run(TestIndex) | probe(PinIndex) | answer(FaultIndex) | swap(Part) | hint | noise(Text)
+
+fn Session.check_symptom(edit self, fault: Fault, test: Test) {
+  expect @say(test.command()).contains(display.show(symptom(fault, test), :plain))
+}
 
 test "in any session, the symptoms are the planted fault's, and it stays a candidate" (
   planted: FaultIndex,
@@ -151,10 +162,8 @@ test "in any session, the symptoms are the planted fault's, and it stays a candi
   var session = session_with(fault.code())
   for move in moves {
     match move {
-      :run(index) => {
-        test = bench.all_tests[index]
-        expect session.say(test.command()).contains(display.show(symptom(fault, test), :plain))
-      }
+      :run(index) => session.check_symptom(fault, bench.all_tests[index])
+      :probe(index) => session.check_symptom(fault, :probe(probe.all_pins[index]))
       :answer(index) => expect session.say("answer {catalog[index].code()}").starts_with("Right")
         == look_alike(catalog[index], fault)
       :swap(part) => {
@@ -198,7 +207,9 @@ test "`suspects` names a part's candidates if there are up to four, and counts t
 // rules a fault out.
 test "two jobs get the same replies for just as long as each one's fault is the other's candidate" {
   (code, other_code, first_difference) = each(
-    ("U6 D2 high", "U7 D2 high", "swap U6"),
+    ("U6 D2 high", "U7 D2 high", "answer U7 D2 high"),
+    ("U6 D3 high", "U7 D3 high", "swap U6"),
+    ("U6 D4 low", "U7 D4 low", "probe U6 D4"),
     ("U3 A0 A1", "U3 A0 A2", "frame columns"),
     ("U1 D3 high", "U2 D3 high", "answer U1 D3 high"),
     ("U8 frame", "U8 blink", "timers"),
@@ -216,6 +227,8 @@ test "two jobs get the same replies for just as long as each one's fault is the 
     "timers",
     "sound tune",
     "hint",
+    "probe U7 D4",
+    "probe U6 D4",
     "answer U7 D2 high",
     "suspects",
     "dance",

@@ -10,12 +10,13 @@ play() {
     suggested=$(sed -n 's/^Try `\(.*\)`\. .*/\1/p' out)
     [ -n "$suggested" ] || break
     echo "$suggested" >> commands
-    [ "$(wc -l < commands)" -le 2 ]
+    [ "$(wc -l < commands)" -le 3 ]
   done
 
-  # Each of the suspects that are left is a right answer, and one of their parts mends the board.
+  # The one suspect that's left is the right answer, and its part mends the board.
   { cat commands; echo suspects; } | "$PROGRAM" --job "$1" > out
   sed -n 's/^  U[1-9] .\{13\} \(U.*\)/\1/p' out > suspects
+  grep -q '^1 candidate is left' out
   { cat commands; sed 's/^/answer /' suspects; sed 's/^\(U.\).*/swap \1/' suspects; } |
     "$PROGRAM" --job "$1" > out
   grep -q 'the board passes every test' out
