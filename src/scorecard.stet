@@ -2,12 +2,19 @@
 import ./bench { look_alike }
 import ./faults { Fault, Part }
 
+// The first right answer is a guess if more than one candidate was left just before it.
+pub type Diagnosis = unnamed | guessed | narrowed
+
+// A learner who probes more often than this is hunting.
+const most_probes = 4
+
 pub data Scorecard {
   tests: Int = 0,
+  probes: Int = 0,
   hints: Int = 0,
   wrong_answers: Int = 0,
   needless_swaps: List<Part> = [],
-  is_diagnosed: Bool = false,
+  diagnosis: Diagnosis = :unnamed,
 }
 
 // A swap isn't held against the learner if no test could have cleared that part.
@@ -19,17 +26,21 @@ pub fn Scorecard.summary(self, fault: Fault) -> Text {
   wasted = @wasted_parts(fault)
   counts = [
     @tests.with_noun("test", "tests"),
+    @probes.with_noun("probe", "probes"),
     @hints.with_noun("hint", "hints"),
     @wrong_answers.with_noun("wrong answer", "wrong answers"),
     wasted.with_noun("wasted part", "wasted parts"),
   ]
 
-  "{counts.join(", ")}.\n{verdict(wasted > 0, @is_diagnosed, @hints + @wrong_answers > 0)}\n"
+  remark = verdict(wasted > 0, @diagnosis, @probes > most_probes, @hints + @wrong_answers > 0)
+  "{counts.join(", ")}.\n{remark}\n"
 }
 
-table verdict(has_wasted: Bool, is_diagnosed: Bool, had_help: Bool) -> Str {
-  true | _     | _    => "Mended, but the shop paid for good parts. Read the symptoms before you swap."
-  _    | false | _    => "Mended. Next time, name the fault with `answer` before you swap."
-  _    | _     | true => "A sound repair. Try the next with no hints and no wrong answers."
-  _    | _     | _    => "A master's repair: you read the fault from its symptoms alone."
+table verdict(has_wasted: Bool, diagnosis: Diagnosis, has_hunted: Bool, had_help: Bool) -> Str {
+  true | _        | _    | _    => "Mended, but the shop paid for good parts. Read the symptoms before you swap."
+  _    | :unnamed | _    | _    => "Mended. Next time, name the fault with `answer` before you swap."
+  _    | :guessed | _    | _    => "Mended, but that was a guess. Narrow it to one candidate before you answer."
+  _    | _        | true | _    => "Mended by hunting. Read the symptoms first, and probe only to confirm."
+  _    | _        | _    | true => "A sound repair. Try the next with no hints and no wrong answers."
+  _    | _        | _    | _    => "A master's repair: you read the fault from its symptoms alone."
 }

@@ -30,8 +30,14 @@ pub fn Session.new(job_number: Int, style: Style) -> Session {
 
   // The fault is nowhere but in the job, and the scorecard starts empty.
   claim result.job_number == job_number and result.style == style and result.seen.is_empty()
-  claim result.card
-    == Scorecard { tests: 0, hints: 0, wrong_answers: 0, needless_swaps: [], is_diagnosed: false }
+  claim result.card == Scorecard {
+    tests: 0,
+    probes: 0,
+    hints: 0,
+    wrong_answers: 0,
+    needless_swaps: [],
+    diagnosis: :unnamed,
+  }
 
   Session { job_number, job: Job.new(job.fault_for(job_number)), style }
 }
@@ -150,14 +156,22 @@ fn Session.obey(edit self, wanted: Command) -> Reply {
   // The session remembers each reading, and the scorecard counts just what was done.
   claim @seen
     == if wanted is :run(test) { old @seen + [(test, symptom(fault, test))] } else { old @seen }
-  claim @card.tests == old @card.tests + Int(wanted is :run(_))
+  claim @card.tests == old @card.tests + Int(wanted is :run(test) and test is not :probe(_))
+  claim @card.probes == old @card.probes + Int(wanted is :run(:probe(_)))
   claim @card.hints
     == old @card.hints
       + Int(wanted is :suspects or (wanted is :hint and advice.suggest(before) is not none))
   claim @card.wrong_answers
     == old @card.wrong_answers + Int(wanted is :answer(guess) and not look_alike(guess, fault))
-  claim @card.is_diagnosed
-    == (old @card.is_diagnosed or (wanted is :answer(guess) and look_alike(guess, fault)))
+  claim @card.diagnosis
+    == if old @card.diagnosis == :unnamed
+        and wanted is :answer(guess)
+        and look_alike(guess, fault) {
+          if before.size > 1 { :guessed } else { :narrowed }
+        } else {
+          old @card.diagnosis
+        }
+
   claim @card.needless_swaps
     == if wanted is :swap(part)
         and part != fault.part
@@ -187,7 +201,7 @@ fn Session.obey(edit self, wanted: Command) -> Reply {
 
 fn Session.run(edit self, test: Test) -> Reply {
   reading = @job.run(test)
-  @card.tests += 1
+  if test is :probe(_) { @card.probes += 1 } else { @card.tests += 1 }
   @seen.push((test, reading))
   var reply = @report("your board", test, reading)
   if test is :sound(melody) { reply.sound = @job.record(melody) }
@@ -224,8 +238,12 @@ fn progress(candidates: [Fault]) -> Text {
 }
 
 fn Session.answer(edit self, guess: Fault) -> Reply {
+  is_narrowed = @job.candidates.size == 1
   if @job.answer(guess) {
-    @card.is_diagnosed = true
+    if @card.diagnosis == :unnamed {
+      @card.diagnosis = if is_narrowed { :narrowed } else { :guessed }
+    }
+
     return Reply { text: "Right! {diagnosis(@job.candidates)}" }
   }
 

@@ -121,9 +121,43 @@ test "the right swap ends the job, with the mended board's picture and the score
   expect lines[40..] == [
     "You fit a new tile RAM at U2, and the board passes every test.",
     "The fault: data bit D3 is stuck high in U2, the tile RAM.",
-    "2 tests, 1 hint, 1 wrong answer, 1 wasted part.",
+    "2 tests, 0 probes, 1 hint, 1 wrong answer, 1 wasted part.",
     "Mended, but the shop paid for good parts. Read the symptoms before you swap.",
   ]
+}
+
+// Types these lines and swaps the faulty part, and returns the scorecard's two lines.
+fn scorecard_after(code: Str, lines: [Str]) -> List<Text> {
+  var session = session_with(code)
+  for line in lines { _ = session.say(line) }
+  ending = session.say("swap {fault_named(code).part.label}")
+  ending.lines().last_items(2).map(line => copy line)
+}
+
+test "only probes of your own board are counted, with repeats, and apart from tests" {
+  lines = [
+    "probe U3 D1",
+    "timers",
+    "probe U3 D1",
+    "good probe U3 D1",
+    "try U3 D1 low on probe U3 D1",
+    "probe U3",
+  ]
+  expect scorecard_after("U3 D1 high", lines)[0]
+    == "1 test, 2 probes, 0 hints, 0 wrong answers, 0 wasted parts."
+}
+
+test "it's a guess if more than one candidate was left just before the first right answer" {
+  right = "answer U2 D3 high"
+  two_left = "memory tiles zeros"
+  guess = "Mended, but that was a guess. Narrow it to one candidate before you answer."
+  expect scorecard_after("U2 D3 high", [right])[1] == guess
+  expect scorecard_after("U2 D3 high", [two_left, right])[1] == guess
+  expect scorecard_after("U2 D3 high", [two_left, right, "probe U1 D3", right])[1] == guess
+  expect scorecard_after("U2 D3 high", [two_left, "probe U1 D3", right])[1]
+    .starts_with("A master's")
+  expect scorecard_after("U2 D3 high", [two_left, "answer U1 D3 high", right])[1]
+    .starts_with("A sound")
 }
 
 test "the manual names every part and timer" {
