@@ -29,6 +29,8 @@ READING THE SYMPTOMS
   - If picture and sound are both wrong, or both RAMs fail, look at U1.
   - If one RAM fails its patterns, it's that RAM.
   - If the picture is wrong but the patterns pass, it's a latch or a timer.
+  - If only the sound is wrong, it's U6, U7 or U9. Run `timers` to check U9, and
+    then probe U7's data bits and U6's address lines.
   Then find the lines.
   - A stuck bit makes every wrong value off by the same power of two. `zeros`
     shows one that's stuck high, and `ones` one that's stuck low.
@@ -38,4 +40,17 @@ READING THE SYMPTOMS
     lower line's.
   - A joined RAM repeats the last of the three that was written, and a joined
     latch repeats the first. A joined U1 leaves two of them full of junk.
-  - A stuck bit sounds the same in U6 and U7, so either answer counts.
+  - A stuck bit sounds the same in U6 and U7. Probe it at U6 to tell which.
+
+USING THE PROBE
+  `probe U3 A5` writes the checker pattern to the part's RAM (the tile RAM, for
+  U1), and then fetches each address once. It watches U1 during the writes, and
+  any other part during the fetches. A pin shows its line as it leaves the part.
+  - A good pin pulses, high for half of the accesses: 128 of 256, or 16 of 32.
+  - A stuck bit reads steady low or steady high. Data goes from U1 to the RAM
+    and then the latch, and the first of those where it's steady is at fault.
+  - Joined lines are each high for a quarter: 64 of 256, or 8 of 32. A fetch's
+    address goes through the latch and then the RAM, and the first of those that
+    reads a quarter is at fault. Lines that are joined in U1 read so only at U1.
+  - A data bit that pulses, but not for half, isn't stuck. Joined address lines
+    are mixing up the cells, so probe those next.

@@ -167,6 +167,11 @@ test "the manual names every part and timer" {
   expect faults.Timer.all.all(timer => text.contains(timer.name))
 }
 
+test "the manual explains the probe, and doesn't offer two right answers" {
+  expect manual.contains("USING THE PROBE") and manual.contains("If only the sound is wrong")
+  expect not manual.contains("either answer")
+}
+
 test "the longer replies fit a terminal of 80 columns" {
   var session = session_with("U7 D0 low")
   for line in [
