@@ -2,6 +2,7 @@
 import server/scenarios { CommandResult, read_file_bytes, run_command }
 import ./bench
 import ./board { Board }
+import ./display
 import ./helpers { broken }
 
 fn with_tool(scene: fn()) { scenarios.run(main, autostart: false, scene) }
@@ -70,4 +71,425 @@ test "a sound that can't be saved is reported, and the job goes on" with scenari
     expect result.exit_code == 1 and result.stderr.contains("the sound wasn't saved")
     expect result.stdout.contains("the board passes every test")
   })
+}
+
+// Plays a whole job, and compares all that it prints after the greeting.
+fn check_job(number: Int, commands: [Str], replies: Str) {
+  stdout = "{greeting.replace("Job 7", "Job {number}")}\n{replies}\n"
+  with_tool(() => {
+    expect run_command("--job {number}", input: commands.join("\n")) == CommandResult { stdout }
+  })
+}
+
+fn mended_picture() -> Text {
+  display.show(bench.run(Board.good(), :frame(:game)), :plain).trim_end()
+}
+
+test "a probe of U6 clears it, and four probes aren't hunting" with scenarios {
+  commands = [
+    "sound scale",
+    "probe U7 D3",
+    "probe U6 D3",
+    "probe U6 D3",
+    "probe U1 D3",
+    "good probe U7 D3",
+    "try U6 D3 high on probe U6 D3",
+    "answer U7 D3 high",
+    "swap U7",
+  ]
+  check_job(7, commands, """
+    [sound scale, on your board]
+              written           heard          pitch (o written, # heard)
+      beat    Hz  loud     Hz  loud  fades to
+         0   120   255    120   255       103  | #                              |
+         1   240   240    240   248        99  |   #                            |
+         2   360   225    360   233        93  |     #                          |
+         3   480   210    480   218        87  |       #                        |
+         4   600   195    600   203        81  |         #                      |
+         5   720   180    720   188        76  |           #                    |
+         6   840   165    840   173        70  |             #                  |
+         7   960   150    960   158        64  |               #                |
+         8  1080   135   1144   143        59  |                o#              |
+         9  1200   120   1264   120        49  |                  o#            |
+        10  1320   105   1384   105        43  |                    o#          |
+        11  1440    90   1504    90        38  |                      o#        |
+        12  1560    75   1624    75        31  |                        o#      |
+        13  1680    60   1744    60        26  |                          o#    |
+        14  1800    45   1864    45        20  |                            o#  |
+        15  1920    30   1984    30        14  |                              o#|
+    Differs from a good board. 3 candidates are left.
+
+    [probe U7 D3, on your board]
+    Steady high: high for 32 of 32 accesses.
+    Differs from a good board. 3 candidates are left.
+
+    [probe U6 D3, on your board]
+    Pulsing: high for 16 of 32 accesses.
+    Same as a good board. 1 candidate is left.
+
+    [probe U6 D3, on your board]
+    Pulsing: high for 16 of 32 accesses.
+    Same as a good board. 1 candidate is left.
+
+    [probe U1 D3, on your board]
+    Pulsing: high for 128 of 256 accesses.
+    Same as a good board. 1 candidate is left.
+
+    [probe U7 D3, on a good board]
+    Pulsing: high for 16 of 32 accesses.
+
+    [probe U6 D3, on a board with U6 D3 high]
+    Steady high: high for 32 of 32 accesses.
+
+    Right! The fault: data bit D3 is stuck high in U7, the tone latch.
+    Now swap the part.
+
+    {mended_picture()}
+    You fit a new tone latch at U7, and the board passes every test.
+    The fault: data bit D3 is stuck high in U7, the tone latch.
+    1 test, 4 probes, 0 hints, 0 wrong answers, 0 wasted parts.
+    A master's repair: you read the fault from its symptoms alone.
+    """)
+}
+
+test "U6's and U7's stuck bits are different answers and different parts" with scenarios {
+  commands = [
+    "sound tune", "memory tiles zeros", "hint", "answer U7 D4 high", "probe U6 D4",
+    "answer U7 D4 high", "swap U7", "answer U6 D4 high", "swap U6",
+  ]
+  check_job(32, commands, """
+    [sound tune, on your board]
+              written           heard          pitch (o written, # heard)
+      beat    Hz  loud     Hz  loud  fades to
+         0   440   240    440   240        96  |      #                         |
+         1   520   143    648   159        65  |        o #                     |
+         2   656   143    656   159        65  |          #                     |
+         3   880   143   1008   159        65  |             o #                |
+         4   832   240    960   240        96  |             o #                |
+         5   656   143    656   159        65  |          #                     |
+         6   496   143    496   159        65  |       #                        |
+         7   832   143    960   159        65  |             o #                |
+         8  1048   240   1176   240        96  |                o #             |
+         9   656   143    656   159        65  |          #                     |
+        10   520   143    648   159        65  |        o #                     |
+        11  1048   143   1176   159        65  |                o #             |
+        12   984   240    984   240        96  |               #                |
+        13   784   143    912   159        65  |            o #                 |
+        14   656   143    656   159        65  |          #                     |
+        15   880   143   1008   159        65  |             o #                |
+    Differs from a good board. 3 candidates are left.
+
+    [memory tiles zeros, on your board]
+    Wrote 00 to every address. All 256 bytes read back right.
+    Same as a good board. 2 candidates are left.
+
+    Try `probe U6 D4`. The 2 candidates give 2 different readings,
+    so it will leave at most 1.
+
+    No. 1 candidate is left.
+    None of the tests that you've run would show the difference.
+
+    [probe U6 D4, on your board]
+    Steady high: high for 32 of 32 accesses.
+    Differs from a good board. 1 candidate is left.
+
+    No. 1 candidate is left.
+    Compare your reading with `try U7 D4 high on probe U6 D4`.
+
+    You fit a new tone latch at U7, but the board still fails. 1 candidate is left.
+
+    Right! The fault: data bit D4 is stuck high in U6, the tone RAM.
+    Now swap the part.
+
+    {mended_picture()}
+    You fit a new tone RAM at U6, and the board passes every test.
+    The fault: data bit D4 is stuck high in U6, the tone RAM.
+    2 tests, 1 probe, 1 hint, 2 wrong answers, 1 wasted part.
+    Mended, but the shop paid for good parts. Read the symptoms before you swap.
+    """)
+}
+
+test "joined lines are traced from the latch to the RAM" with scenarios {
+  commands = [
+    "probe U3 A5",
+    "PROBE u2 a5",
+    "probe U1 A5",
+    "probe U3 A3",
+    "good probe U3 A5",
+    "try U2 A3 A5 on probe U3 A5",
+    "try U2 A3 A5 on probe U2 A5",
+    "try U2 A0 A5 on probe U3 D0",
+    "suspects",
+  ]
+  check_job(12, commands, """
+    [probe U3 A5, on your board]
+    Pulsing: high for 64 of 256 accesses.
+    Differs from a good board. 7 candidates are left.
+
+    [probe U2 A5, on your board]
+    Pulsing: high for 64 of 256 accesses.
+    Differs from a good board. 7 candidates are left.
+
+    [probe U1 A5, on your board]
+    Pulsing: high for 128 of 256 accesses.
+    Same as a good board. 7 candidates are left.
+
+    [probe U3 A3, on your board]
+    Pulsing: high for 64 of 256 accesses.
+    Differs from a good board. 1 candidate is left.
+
+    [probe U3 A5, on a good board]
+    Pulsing: high for 128 of 256 accesses.
+
+    [probe U3 A5, on a board with U2 A3 A5]
+    Pulsing: high for 128 of 256 accesses.
+
+    [probe U2 A5, on a board with U2 A3 A5]
+    Pulsing: high for 64 of 256 accesses.
+
+    [probe U3 D0, on a board with U2 A0 A5]
+    Pulsing: high for 192 of 256 accesses.
+
+    1 candidate is left.
+      U3 tile latch    U3 A3 A5
+
+    The board is still broken. Run with --job 12 to start on it again.
+    """)
+}
+
+test "lines that are joined in the bus buffer leave junk for the probe to find" with scenarios {
+  commands = ["probe U1 D1", "probe U2 A3", "probe U2 D1", "probe U7 D0", "probe U1 A3", "give up"]
+  check_job(21, commands, """
+    [probe U1 D1, on your board]
+    Pulsing: high for 128 of 256 accesses.
+    Same as a good board. 275 candidates are left.
+
+    [probe U2 A3, on your board]
+    Pulsing: high for 128 of 256 accesses.
+    Same as a good board. 261 candidates are left.
+
+    [probe U2 D1, on your board]
+    Pulsing: high for 143 of 256 accesses.
+    Differs from a good board. 5 candidates are left.
+
+    [probe U7 D0, on your board]
+    Pulsing: high for 17 of 32 accesses.
+    Differs from a good board. 1 candidate is left.
+
+    [probe U1 A3, on your board]
+    Pulsing: high for 64 of 256 accesses.
+    Differs from a good board. 1 candidate is left.
+
+    The fault: address lines A3 and A5 are joined in U1, the bus buffer.
+    """)
+}
+
+test "a probe of no pin costs nothing, and probes alone can find a fault" with scenarios {
+  commands = [
+    "probe",
+    "probe U3",
+    "probe U6 A5",
+    "probe U9 fade",
+    "probe U2 D8",
+    "probe U2 A1 A2",
+    "good probe U8 D0",
+    "try U2 D3 high on probe U7 A7",
+    "probe U7 A4",
+    "probe U4 A0",
+    "probe U5 A0",
+    "probe U4 A2",
+    "hint",
+    "answer U4 A0 A2",
+    "swap U4",
+  ]
+  check_job(23, commands, """
+    Name a part from U1 to U7 and one of its lines, as in `probe U3 A5`.
+
+    Name a part from U1 to U7 and one of its lines, as in `probe U3 A5`.
+
+    Name a part from U1 to U7 and one of its lines, as in `probe U3 A5`.
+
+    Name a part from U1 to U7 and one of its lines, as in `probe U3 A5`.
+
+    Name a part from U1 to U7 and one of its lines, as in `probe U3 A5`.
+
+    Name a part from U1 to U7 and one of its lines, as in `probe U3 A5`.
+
+    Name a part from U1 to U7 and one of its lines, as in `probe U3 A5`.
+
+    Name a part from U1 to U7 and one of its lines, as in `probe U3 A5`.
+
+    [probe U7 A4, on your board]
+    Pulsing: high for 16 of 32 accesses.
+    Same as a good board. 273 candidates are left.
+
+    [probe U4 A0, on your board]
+    Pulsing: high for 64 of 256 accesses.
+    Differs from a good board. 14 candidates are left.
+
+    [probe U5 A0, on your board]
+    Pulsing: high for 128 of 256 accesses.
+    Same as a good board. 7 candidates are left.
+
+    [probe U4 A2, on your board]
+    Pulsing: high for 64 of 256 accesses.
+    Differs from a good board. 1 candidate is left.
+
+    No test can narrow it down further. Type `suspects` to see what's left.
+
+    Right! The fault: address lines A0 and A2 are joined in U4, the sprite RAM.
+    Now swap the part.
+
+    {mended_picture()}
+    You fit a new sprite RAM at U4, and the board passes every test.
+    The fault: address lines A0 and A2 are joined in U4, the sprite RAM.
+    0 tests, 4 probes, 0 hints, 0 wrong answers, 0 wasted parts.
+    A master's repair: you read the fault from its symptoms alone.
+    """)
+}
+
+test "a right answer among three candidates is a guess" with scenarios {
+  commands = ["sound scale", "answer U7 D5 low", "probe U6 D5", "answer U7 D5 low", "swap U7"]
+  check_job(15, commands, """
+    [sound scale, on your board]
+              written           heard          pitch (o written, # heard)
+      beat    Hz  loud     Hz  loud  fades to
+         0   120   255    120   223        91  | #                              |
+         1   240   240    240   208        84  |   #                            |
+         2   360   225    104   193        77  | #   o                          |
+         3   480   210    224   210        84  |   #   o                        |
+         4   600   195    600   195        79  |         #                      |
+         5   720   180    720   148        60  |           #                    |
+         6   840   165    584   133        55  |         #   o                  |
+         7   960   150    704   150        62  |           #   o                |
+         8  1080   135   1080   135        56  |                #               |
+         9  1200   120   1200    88        37  |                  #             |
+        10  1320   105   1064    73        30  |                #   o           |
+        11  1440    90   1184    90        38  |                  #   o         |
+        12  1560    75   1560    75        31  |                        #       |
+        13  1680    60   1680    28        13  |                          #     |
+        14  1800    45   1544    13         7  |                        #   o   |
+        15  1920    30   1664    30        14  |                          #   o |
+    Differs from a good board. 3 candidates are left.
+
+    Right! The fault: data bit D5 is stuck low in U7, the tone latch.
+    Now swap the part.
+
+    [probe U6 D5, on your board]
+    Pulsing: high for 16 of 32 accesses.
+    Same as a good board. 1 candidate is left.
+
+    Right! The fault: data bit D5 is stuck low in U7, the tone latch.
+    Now swap the part.
+
+    {mended_picture()}
+    You fit a new tone latch at U7, and the board passes every test.
+    The fault: data bit D5 is stuck low in U7, the tone latch.
+    1 test, 1 probe, 0 hints, 0 wrong answers, 0 wasted parts.
+    Mended, but that was a guess. Narrow it to one candidate before you answer.
+    """)
+}
+
+test "five probes are hunting" with scenarios {
+  commands = [
+    "probe U1 D1", "probe U2 D1", "probe U3 D0", "probe U3 D0", "probe U3 D1", "suspects",
+    "answer U3 D1 high", "swap U3",
+  ]
+  check_job(11, commands, """
+    [probe U1 D1, on your board]
+    Pulsing: high for 128 of 256 accesses.
+    Same as a good board. 275 candidates are left.
+
+    [probe U2 D1, on your board]
+    Pulsing: high for 128 of 256 accesses.
+    Same as a good board. 231 candidates are left.
+
+    [probe U3 D0, on your board]
+    Pulsing: high for 128 of 256 accesses.
+    Same as a good board. 225 candidates are left.
+
+    [probe U3 D0, on your board]
+    Pulsing: high for 128 of 256 accesses.
+    Same as a good board. 225 candidates are left.
+
+    [probe U3 D1, on your board]
+    Steady high: high for 256 of 256 accesses.
+    Differs from a good board. 1 candidate is left.
+
+    1 candidate is left.
+      U3 tile latch    U3 D1 high
+
+    Right! The fault: data bit D1 is stuck high in U3, the tile latch.
+    Now swap the part.
+
+    {mended_picture()}
+    You fit a new tile latch at U3, and the board passes every test.
+    The fault: data bit D1 is stuck high in U3, the tile latch.
+    0 tests, 5 probes, 1 hint, 0 wrong answers, 0 wasted parts.
+    Mended by hunting. Read the symptoms first, and probe only to confirm.
+    """)
+}
+
+test "a hint suggests a probe when no other test would help" with scenarios {
+  commands = [
+    "hint",
+    "sound tune",
+    "memory tiles ones",
+    "hint",
+    "probe U6 D2",
+    "hint",
+    "try U6 D2 low on probe U7 D2",
+    "answer U7 D2 low",
+    "swap U7",
+  ]
+  check_job(20, commands, """
+    Try `frame later`. The 277 candidates give 181 different readings,
+    so it will leave at most 55.
+
+    [sound tune, on your board]
+              written           heard          pitch (o written, # heard)
+      beat    Hz  loud     Hz  loud  fades to
+         0   440   240    408   240        96  |      #                         |
+         1   520   143    520   139        56  |        #                       |
+         2   656   143    656   139        56  |          #                     |
+         3   880   143    848   139        56  |             #                  |
+         4   832   240    832   240        96  |             #                  |
+         5   656   143    656   139        56  |          #                     |
+         6   496   143    464   139        56  |       #                        |
+         7   832   143    832   139        56  |             #                  |
+         8  1048   240   1048   240        96  |                #               |
+         9   656   143    656   139        56  |          #                     |
+        10   520   143    520   139        56  |        #                       |
+        11  1048   143   1048   139        56  |                #               |
+        12   984   240    984   240        96  |               #                |
+        13   784   143    784   139        56  |            #                   |
+        14   656   143    656   139        56  |          #                     |
+        15   880   143    848   139        56  |             #                  |
+    Differs from a good board. 3 candidates are left.
+
+    [memory tiles ones, on your board]
+    Wrote ff to every address. All 256 bytes read back right.
+    Same as a good board. 2 candidates are left.
+
+    Try `probe U6 D2`. The 2 candidates give 2 different readings,
+    so it will leave at most 1.
+
+    [probe U6 D2, on your board]
+    Pulsing: high for 16 of 32 accesses.
+    Same as a good board. 1 candidate is left.
+
+    No test can narrow it down further. Type `suspects` to see what's left.
+
+    [probe U7 D2, on a board with U6 D2 low]
+    Steady low: high for 0 of 32 accesses.
+
+    Right! The fault: data bit D2 is stuck low in U7, the tone latch.
+    Now swap the part.
+
+    {mended_picture()}
+    You fit a new tone latch at U7, and the board passes every test.
+    The fault: data bit D2 is stuck low in U7, the tone latch.
+    2 tests, 1 probe, 2 hints, 0 wrong answers, 0 wasted parts.
+    A sound repair. Try the next with no hints and no wrong answers.
+    """)
 }
