@@ -76,15 +76,30 @@ pub fn run(switched_on: Board, test: Test) -> Reading {
     :sound(melody) => :notes(melody, tone.measure(record(board, melody)))
     :timers => :rates(Timer.all.map(timer => board.count_ticks(timer, clock_hz)))
     :probe(pin) => {
-      size = 1 << pin.part.address_lines
-      bytes = List.filled_by(size, address => Pattern.checker.byte_at(u8(address)))
-      :pulses(probe.count_high(board, pin, bytes), size)
+      bytes = checker_for(pin)
+      :pulses(probe.count_high(board, pin, bytes), bytes.size)
     }
   }
 }
 
+// A probe writes to every address that its part has lines for.
+fn checker_for(pin: Pin) -> List<u8> {
+  List.filled_by(1 << pin.part.address_lines, address => Pattern.checker.byte_at(u8(address)))
+}
+
 // Runs a test on a board that has this fault.
 pub fn symptom(fault: Fault, test: Test) -> Reading { run(Board.with_fault(fault), test) }
+
+// A probe gives a good board's reading until the pin's signal reaches the faulty part.
+pub proof fn probes_read_as_good_before_the_fault(fault: Fault, pin: Pin) {
+  require pin.part.address_lines > 0 and probe.comes_before(pin, fault)
+
+  claim if symptom(fault, :probe(pin)) returns reading {
+    if run(Board.good(), :probe(pin)) returns normal { reading == normal }
+  }
+
+  probe.reads_as_good_before_the_fault(fault, pin, checker_for(pin))
+}
 
 // Returns what comes out of the speaker in a sound test.
 pub fn record(switched_on: Board, melody: Melody) -> List<u8> {

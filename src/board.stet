@@ -134,10 +134,43 @@ pub fn Board.load(edit self, memory: Memory, bytes: [u8]) {
     other == memory or @cells[Int(other)] == (old @cells)[Int(other)]
   }
 
+  // Each byte lands where the bus buffer and the RAM send it.
+  claim every cell: u8 { @cell(memory, cell) == stored(old self, memory, bytes, cell) }
+
+  spec before = self
   ram = @masks_of(memory.ram)
   for address, byte in bytes {
+    invariant @masks == before.masks
+    invariant every cell: u8 {
+      @cell(memory, cell) == stored(before, memory, bytes[..address], cell)
+    }
+
     bus = @trace_write(u8(address), byte)
     @cells[Int(memory)][ram.pass_address(bus.address)] = bus.byte
+  }
+}
+
+spec fn Board.cell(self, memory: Memory, cell: u8) -> u8 { @cells[Int(memory)][cell] }
+
+// What a cell holds after these writes: the last byte that reached it.
+spec fn stored(board: Board, memory: Memory, bytes: [u8], cell: u8) -> u8 {
+  last = bytes.last() else return board.cell(memory, cell)
+  bus = board.trace_write(u8.wrap(bytes.size - 1), last)
+  if board.masks_of(memory.ram).pass_address(bus.address) == cell { return bus.byte }
+  stored(board, memory, bytes[..bytes.size - 1], cell)
+}
+
+// A fault in a latch doesn't change what's stored.
+pub proof fn latches_leave_writes_alone(fault: Fault, memory: Memory, bytes: [u8]) {
+  require fault.part == memory.latch
+
+  claim every cell: u8 {
+    stored(Board.with_fault(fault), memory, bytes, cell)
+      == stored(Board.good(), memory, bytes, cell)
+  }
+
+  if not bytes.is_empty() {
+    latches_leave_writes_alone(fault, memory, bytes[..bytes.size - 1])
   }
 }
 
