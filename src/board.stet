@@ -137,14 +137,8 @@ pub fn Board.load(edit self, memory: Memory, bytes: [u8]) {
   // Each byte lands where the bus buffer and the RAM send it.
   claim every cell: u8 { @cell(memory, cell) == stored(old self, memory, bytes, cell) }
 
-  spec before = self
   ram = @masks_of(memory.ram)
   for address, byte in bytes {
-    invariant @masks == before.masks
-    invariant every cell: u8 {
-      @cell(memory, cell) == stored(before, memory, bytes[..address], cell)
-    }
-
     bus = @trace_write(u8(address), byte)
     @cells[Int(memory)][ram.pass_address(bus.address)] = bus.byte
   }

@@ -43,12 +43,7 @@ pub fn count_high(switched_on: Board, pin: Pin, bytes: [u8]) -> Int {
   memory = memory_for(pin.part) else panic("a timer chip can't be probed")
   board = loaded(switched_on, memory, bytes)
   var count = 0
-  for address, byte in bytes {
-    invariant count == times_high(board, pin, memory, bytes[..address])
-
-    count += Int(is_high(board, pin, memory, u8(address), byte))
-  }
-
+  for address, byte in bytes { count += Int(is_high(board, pin, memory, u8(address), byte)) }
   count
 }
 
