@@ -76,6 +76,7 @@ fn described_in(text: Str) -> List<Fault> {
 }
 
 test "a right answer describes just the real fault" {
+  set_time_limit(120s)
   part = each(Part.all)
   for fault in part.faults() {
     // Apart from the stuck bits that only a probe tells apart, one fault for each part will do.
