@@ -1,7 +1,11 @@
 # Notes
 
 ## Open questions
-None.
+- **Does "within three tests or probes" also count from the middle of a job?** Here it counts from the
+  start, where it holds for every fault. A learner who goes their own way first still ends with one
+  candidate, but in rare cases after four hints. In job 115, that's so after `frame columns`,
+  `swap U8` and `swap U5`. To promise three from anywhere, a hint would have to plan ahead, and
+  wouldn't always be the test that leaves the fewest candidates on average.
 
 ## Rules that must always hold
 Each probe is a test, in these rules and the others, except on the scorecard. A swap isn't a test.
@@ -15,8 +19,8 @@ Each probe is a test, in these rules and the others, except on the scorecard. A 
    the verdicts on my answers and the results of my swaps.
 8. Every probe reading comes from the faulty board's own traffic, and a faulty line reads as good
    until its signal reaches the faulty part.
-9. Following the hints always ends with exactly one candidate, the real fault, within three tests or
-   probes.
+9. Following the hints always ends with exactly one candidate, the real fault. From the start of a
+   job, that's within three tests or probes.
 
 ## Other rules
 - A job picks its faulty part first, and then one of that part's faults, so timers come up often.

@@ -2,8 +2,8 @@
 
 A repair trainer. It runs Night Moth, an invented arcade board with tile memory, sprite memory and a
 tone unit, and secretly plants one of 277 faults: a stuck data bit, two joined address lines or a
-stopped timer. You read the garbled picture, the sound and the test readings, name the fault, and
-swap the part.
+stopped timer. You read the garbled picture, the sound and the test readings, follow the signal with
+a logic probe, name the fault, and swap the part.
 
 ## Running it
 
@@ -20,6 +20,7 @@ Pictures take 256 colors on a terminal. In a pipe, or with `--style plain`, they
 | `sound tune`, `sound scale` | measure each note's pitch and loudness |
 | `memory tiles address` | write a pattern (`zeros`, `ones`, `checker`, `address`) to `tiles` or `sprites`, and read it back |
 | `timers` | count each timer's ticks |
+| `probe U3 A5` | count how often one pin is high: D0 to D7 or A0 to A7 on U1 to U7 (U6 and U7 stop at A4) |
 | `good frame game`, `try U2 D3 high on frame game` | run a test on a good board, or on one with a fault that you name |
 | `answer U2 D3 high`, `answer U5 A1 A4`, `answer U9 tempo` | name the fault |
 | `swap U2` | fit a new part; the right one ends the job |
@@ -33,22 +34,25 @@ fault is in the latch between the RAM and the screen.
       tmp/main --job 12
 
 A fault is only a mask on the traffic through one part (src/board.stet), so the first hint, which
-runs all 16 tests on all 277 boards, takes about a tenth of a second.
+runs all 16 tests and 106 probes on all 277 boards, takes about 0.15 seconds.
 
 ## What's proved
+A probe counts as a test here, except on the scorecard.
+
 **The job** (src/job.stet, src/session.stet)
 - The real fault never changes, and is always among the candidates.
 - Each test is given the board that has the planted fault, and you get that test's reading and sound.
   "Same as a good board" is printed exactly when a good board gives that reading. What a test does
   with the board, and drawing the reading, are only tested.
 - An answer is right exactly when no test tells it from the real fault. If it leaves one candidate,
-  the reply names the real fault. Listing both, when it leaves two, is only tested.
+  the reply names the real fault. That it always leaves just one is only tested.
 - A swap mends the board, and ends the job, exactly when it's of the faulty part. That rests on some
   test showing the fault, which is checked as each job starts.
 - A test, an answer or a swap leaves exactly the candidates that would have had the same outcome,
   and nothing else rules one out. The printed count is the number that's left.
-- The scorecard keeps a true count of tests, hints and wrong answers. Printing it, and judging which
-  parts were wasted, are only tested.
+- The scorecard keeps a true count of tests, probes, hints and wrong answers, and records a guess just
+  when more than one candidate was left before the first right answer. Printing it, choosing its
+  verdict and judging which parts were wasted are only tested.
 
 **Hints** (src/advice.stet)
 - A suggested test rules out a candidate whichever fault is real, and there's no suggestion only
@@ -69,6 +73,11 @@ runs all 16 tests on all 277 boards, takes about a tenth of a second.
   unit makes each sample from the fetched notes and the timers' ticks. That a write or a fetch passes
   through the right parts is only tested.
 
+**The probe** (src/probe.stet, src/bench.stet)
+- A faulty line reads as good until its signal reaches the faulty part: at U1 for a fault in any other
+  part, at a RAM for a stuck bit in its latch, and at a latch for joined lines in its RAM. What a pin
+  reads from the faulty part on, and on a good board, is only tested.
+
 **The command** (src/main.stet)
 - During a job, standard output gets each reply unchanged, and besides them only the greeting, the
   prompt, the farewell and blank lines. Nothing is saved but the latest reply's sound, and no command
@@ -76,16 +85,18 @@ runs all 16 tests on all 277 boards, takes about a tenth of a second.
 
 ## What's only tested
 For all 277 faults:
-- Memory traffic matches a wire by wire model. So does every pattern's reading, and every picture
-  and sound that a stuck bit or joined lines give.
-- Some test shows the fault, and following the hints narrows it to one answer within two tests.
+- Memory traffic matches a wire by wire model. So does every pattern's and every probe's reading, and
+  every picture and sound that a stuck bit or joined lines give.
+- Some test shows the fault, and no other fault gives all the same readings. Following the hints from
+  the start leaves just that fault, within three tests or probes.
+- Each pin reads what the manual says, and only the sound is wrong just when U6, U7 or U9 is faulty.
 - Every reading can be read back from the screen, in color or plain text, so readings that differ
   never print the same.
 - A recording tells no more faults apart than the meter's reading does.
 
 On examples: the lists of faults and tests, understanding what's typed, what the game and the test
 cards hold, the meter, the list of suspects, the advice after a wrong answer, the wording of a
-fault, and the WAV file.
+fault, and the WAV file. The first hint's speed is only measured by hand.
 
 The proofs are about calls that return, and nothing is proved about panics. Indexes and sums that
 the compiler can't prove safe are checked at run time, as is the rule that the planted fault is one
