@@ -112,7 +112,7 @@ pub fn record(switched_on: Board, melody: Melody) -> List<u8> {
 pub fn look_alike(one: Fault, other: Fault) -> Bool {
   claim result == every test in all_tests { symptom(one, test) == symptom(other, test) }
 
-  all_tests.all(test => symptom(one, test) == symptom(other, test))
+  one == other or all_tests.all(test => symptom(one, test) == symptom(other, test))
 }
 
 // Whether some test tells a board with this fault from a good one.
