@@ -1,14 +1,13 @@
 # Notes
 
 ## Open questions
-- **Does "within three tests or probes" also count from the middle of a job?** Here it counts from the
-  start, where it holds for every fault. A learner who goes their own way first still ends with one
-  candidate, but in rare cases after four hints. In job 115, that's so after `frame columns`,
-  `swap U8` and `swap U5`. To promise three from anywhere, a hint would have to plan ahead, and
-  wouldn't always be the test that leaves the fewest candidates on average.
+- **Should `help` describe the lamp probe?** Its line on `probe` says "count how often one pin is
+  high" with either probe. The ticket names `--help`, README.md and the manual, but not `help`, so it
+  was left as it is.
 
 ## Rules that must always hold
 Each probe is a test, in these rules and the others, except on the scorecard. A swap isn't a test.
+The rules hold with either probe, and a job's tests are those that its own probe can make.
 1. Every symptom that I'm shown comes from running the faulty board.
 2. The real fault is always among the candidates.
 3. A suggested test separates at least two candidates, and I get one whenever there is one.
@@ -20,7 +19,9 @@ Each probe is a test, in these rules and the others, except on the scorecard. A 
 8. Every probe reading comes from the faulty board's own traffic, and a faulty line reads as good
    until its signal reaches the faulty part.
 9. Following the hints always ends with exactly one candidate, the real fault. From the start of a
-   job, that's within three tests or probes.
+   job, that's within three tests or probes. From the middle of one, it may take more.
+10. With the lamp probe, no probe's reading shows a count.
+11. `--probe counter` gives the same replies as no `--probe` at all.
 
 ## Other rules
 - A job picks its faulty part first, and then one of that part's faults, so timers come up often.
@@ -35,7 +36,12 @@ Each probe is a test, in these rules and the others, except on the scorecard. A 
 - In a fetch, the address passes through the latch and then the RAM, and the data through the RAM and
   then the latch. A pin shows its line as it leaves that part, after that part's own fault.
 - A probe reads `Steady low` if the line is never high, `Steady high` if it always is, and otherwise
-  `Pulsing`, with a count of the accesses in which it was high.
+  `Pulsing`. The counter probe adds a count of the accesses in which it was high. The lamp probe
+  doesn't, on your board or under `good` and `try`.
+- With the lamp probe, all pulsing lines read alike. So one is `Same as a good board` however often
+  it's high, and candidates, hints and the advice after a wrong answer go by the lamps alone.
+- The two probes have the same pins and traffic, and count alike on the scorecard. A job's number
+  gives the same fault with either.
 - Anything after `probe` but a part and then one of its lines gets advice on probes, and costs
   nothing. That goes for `good` and `try` too, but a `try` with a bad fault is told of that first.
 - Some test tells any two faults apart, so each has just one right answer, and every swap that doesn't
