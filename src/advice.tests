@@ -12,7 +12,7 @@ test "there's no suggestion when there's nothing to separate" {
 test "the suggestion is a test that looks at the right part" {
   expect suggest_for(["U1 D3 high", "U2 D3 high"]) == :memory(:sprites, :zeros)
   expect suggest_for(["U8 frame", "U9 fade", "U9 tempo", "U8 blink"]) == :timers
-  expect suggest_for(["U6 D0 low", "U7 D0 low"]) == :probe(pin_named("U6 D0"))
+  expect suggest_for(["U6 D0 low", "U7 D0 low"]) == :probe(:counter, pin_named("U6 D0"))
 }
 
 // The slow and obvious score: for each fault that might be real, how many would be left?

@@ -2,7 +2,7 @@
 // always gives the same reading for a test.
 import ./board { Board, Memory, clock_hz }
 import ./faults { Fault, Timer }
-import ./probe { Pin, all_pins }
+import ./probe { Lamp, Pin, Probe, all_pins }
 import ./screens { Screen }
 import ./tone { Melody, Note }
 import ./video
@@ -18,7 +18,7 @@ pub fn Pattern.byte_at(self, address: u8) -> u8 {
   }
 }
 
-pub type Test = memory(Memory, Pattern) | frame(Screen) | sound(Melody) | timers | probe(Pin)
+pub type Test = memory(Memory, Pattern) | frame(Screen) | sound(Melody) | timers | probe(Probe, Pin)
 
 // The tone RAM is missing, because the processor can only write to it.
 const readable: List<Memory> = [:tiles, :sprites]
@@ -34,7 +34,7 @@ fn list_tests() -> List<Test> {
   for screen in Screen.all { tests.push(:frame(screen)) }
   for melody in Melody.all { tests.push(:sound(melody)) }
   tests.push(:timers)
-  for pin in all_pins { tests.push(:probe(pin)) }
+  for pin in all_pins { tests.push(:probe(:counter, pin)) }
   tests
 }
 
@@ -45,7 +45,7 @@ pub fn Test.command(self) -> Text {
     :frame(screen) => "frame {screen.name}"
     :sound(melody) => "sound {melody.name}"
     :timers => "timers"
-    :probe(pin) => "probe {pin.code()}"
+    :probe(_, pin) => "probe {pin.code()}"
   }
 }
 
@@ -56,6 +56,7 @@ pub type Reading =
   | notes(Melody, List<Note>)  // what the meter heard in each beat
   | rates(List<Int>)           // each timer's ticks in a second
   | pulses(Int, Int)           // in how many accesses a pin was high, and how many there were
+  | lamp(Lamp)                 // which of the lamp probe's lamps was lit
 
 pub fn run(switched_on: Board, test: Test) -> Reading {
   // A test has no board but the one that it's given, so it can't get around the fault.
@@ -75,9 +76,13 @@ pub fn run(switched_on: Board, test: Test) -> Reading {
     }
     :sound(melody) => :notes(melody, tone.measure(record(board, melody)))
     :timers => :rates(Timer.all.map(timer => board.count_ticks(timer, clock_hz)))
-    :probe(pin) => {
+    :probe(kind, pin) => {
       bytes = checker_for(pin)
-      :pulses(probe.count_high(board, pin, bytes), bytes.size)
+      high = probe.count_high(board, pin, bytes)
+      match kind {
+        :counter => :pulses(high, bytes.size)
+        :lamp => :lamp(probe.lamp_for(high, bytes.size))
+      }
     }
   }
 }
@@ -91,11 +96,11 @@ fn checker_for(pin: Pin) -> List<u8> {
 pub fn symptom(fault: Fault, test: Test) -> Reading { run(Board.with_fault(fault), test) }
 
 // A probe gives a good board's reading until the pin's signal reaches the faulty part.
-pub proof fn probes_read_as_good_before_the_fault(fault: Fault, pin: Pin) {
+pub proof fn probes_read_as_good_before_the_fault(fault: Fault, kind: Probe, pin: Pin) {
   require pin.part.address_lines > 0 and probe.comes_before(pin, fault)
 
-  claim if symptom(fault, :probe(pin)) returns reading {
-    if run(Board.good(), :probe(pin)) returns normal { reading == normal }
+  claim if symptom(fault, :probe(kind, pin)) returns reading {
+    if run(Board.good(), :probe(kind, pin)) returns normal { reading == normal }
   }
 
   probe.reads_as_good_before_the_fault(fault, pin, checker_for(pin))

@@ -22,7 +22,7 @@ test "the tests are the memory patterns, and then frames, sounds, timers and pro
     "timers",
   ]
 
-  expect all_tests[16..] == all_pins.map(pin => Test.probe(pin))
+  expect all_tests[16..] == all_pins.map(pin => Test.probe(:counter, pin))
 }
 
 test "a stuck bit shows only in a pattern that drives it the other way" {
@@ -80,7 +80,7 @@ test "every fault shows, and no two look alike" {
 }
 
 test "every fault shows without a probe, and only the tone unit's stuck bits need one" {
-  tests = all_tests.filter(test => test is not :probe(_))
+  tests = all_tests.filter(test => test is not :probe(_, _))
   groups = catalog.group_by(fault => tests.map(test => symptom(fault, test)))
   expect not groups.has(tests.map(test => run(Board.good(), test)))
 
@@ -102,7 +102,7 @@ test "the address pattern names both joined lines, in the way that the manual sa
 
 test "a good pin is high for half of the accesses" {
   for pin in all_pins {
-    expect run(Board.good(), :probe(pin))
+    expect run(Board.good(), :probe(:counter, pin))
       == if pin.part is :tone_ram | :tone_latch { :pulses(16, 32) } else { :pulses(128, 256) }
   }
 }
@@ -125,7 +125,7 @@ test "a faulty line reads as good until the faulty part, and from there as the m
   part = each(Part.all)
   for fault in part.faults() {
     for pin in all_pins {
-      :pulses(high, accesses) = symptom(fault, :probe(pin)) else panic("not pulses")
+      :pulses(high, accesses) = symptom(fault, :probe(:counter, pin)) else panic("not pulses")
       is_reached = downstream(fault).has(pin.part)
       match (fault.defect, pin.wire) {
         (:stuck(held, level), :data_bit(line)) if is_reached and line == held => expect high
@@ -136,6 +136,23 @@ test "a faulty line reads as good until the faulty part, and from there as the m
         (:joined(_, _), :data_bit(_)) => expect 0 < high < accesses
         else => expect 2 * high == accesses
       }
+    }
+  }
+}
+
+test "the lamp probe shows a stuck bit from the faulty part on, and every other line pulses" {
+  part = each(Part.all)
+  for pin in all_pins {
+    expect run(Board.good(), :probe(:lamp, pin)) == :lamp(:pulsing)
+    for fault in part.faults() {
+      is_reached = downstream(fault).has(pin.part)
+      lamp: Lamp = match (fault.defect, pin.wire) {
+        (:stuck(held, :low), :data_bit(line)) if is_reached and line == held => :low
+        (:stuck(held, :high), :data_bit(line)) if is_reached and line == held => :high
+        else => :pulsing
+      }
+
+      expect symptom(fault, :probe(:lamp, pin)) == :lamp(lamp)
     }
   }
 }

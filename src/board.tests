@@ -134,7 +134,10 @@ test "each probe reads as the wire by wire model says, for every fault" {
         :address_line(line) => address[line]
       })
 
-      expect bench.symptom(fault, :probe(pin)) == :pulses(high, levels.size)
+      expect bench.symptom(fault, :probe(:counter, pin)) == :pulses(high, levels.size)
+
+      :lamp(lamp) = bench.symptom(fault, :probe(:lamp, pin)) else panic("not a lamp")
+      expect (lamp == :low) == (high == 0) and (lamp == :high) == (high == levels.size)
     }
   }
 }

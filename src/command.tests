@@ -4,7 +4,7 @@ test "every test can be run by its command, and the help names its words" {
   for test in all_tests {
     expect parse(test.command()) == :run(test)
     expect parse("good {test.command()}") == :run_good(test)
-    if test is not :probe(_) {
+    if test is not :probe(_, _) {
       expect test.command().words().all(word => help.contains(word))
     }
   }
@@ -22,7 +22,7 @@ test "each other command means what it says" {
 
 test "case and spacing don't matter" {
   expect parse("  Try u2  D3 HIGH on\tTimers ") == :run_with(fault_named("U2 D3 high"), :timers)
-  expect parse(each("PROBE u2 a5", " probe  U2\tA5 ")) == :run(:probe(pin_named("U2 A5")))
+  expect parse(each("PROBE u2 a5", " probe  U2\tA5 ")) == :run(:probe(:counter, pin_named("U2 A5")))
 }
 
 test "a mistake is named" {

@@ -2,6 +2,7 @@
 import ./bench { Pattern, Reading }
 import ./board { clock_hz }
 import ./faults { Timer }
+import ./probe { Lamp }
 import ./tone { Melody, Note, hz_step }
 import ./video { Color, height, width }
 
@@ -14,6 +15,7 @@ pub fn show(reading: Reading, style: Style) -> Text {
     :notes(melody, notes) => show_notes(melody, notes)
     :rates(rates) => show_rates(rates)
     :pulses(high, accesses) => show_pulses(high, accesses)
+    :lamp(lamp) => "{state_of(lamp)}.\n"
   }
 }
 
@@ -114,14 +116,12 @@ fn show_rates(rates: [Int]) -> Text {
   text
 }
 
-fn show_pulses(high: Int, accesses: Int) -> Text {
-  state = if high == 0 {
-    "Steady low"
-  } else if high == accesses {
-    "Steady high"
-  } else {
-    "Pulsing"
-  }
+table state_of(lamp: Lamp) -> Str {
+  :low     => "Steady low"
+  :high    => "Steady high"
+  :pulsing => "Pulsing"
+}
 
-  "{state}: high for {high} of {accesses} accesses.\n"
+fn show_pulses(high: Int, accesses: Int) -> Text {
+  "{state_of(probe.lamp_for(high, accesses))}: high for {high} of {accesses} accesses.\n"
 }

@@ -37,6 +37,17 @@ test "a pin is steady only if it's never high or always high" {
   expect show(:pulses(high, accesses), each(Style.all)) == line
 }
 
+test "a lamp is shown with no count" {
+  (high, accesses, line) = each(
+    (0, 256, "Steady low.\n"),
+    (1, 256, "Pulsing.\n"),
+    (32, 256, "Pulsing.\n"),
+    (255, 256, "Pulsing.\n"),
+    (32, 32, "Steady high.\n"),
+  )
+  expect show(:lamp(probe.lamp_for(high, accesses)), each(Style.all)) == line
+}
+
 test "a picture in color has two pixels to a character" {
   var pixels = List.filled(width * height, u8(0))
   pixels[width + 1] = 7
@@ -140,9 +151,15 @@ fn read_screen(text: Str, test: bench.Test, style: Style) -> Reading {
     :frame(_) => :picture(if style == :color { read_color(text) } else { read_plain(text) })
     :sound(melody) => :notes(melody, read_notes(text, melody))
     :timers => :rates(text.lines()[1..].map(line => number(line.words().list()[2])))
-    :probe(_) => {
+    :probe(:counter, _) => {
       numbers = text.words().filter_map(word => word.parse_digits(10))
       :pulses(numbers[0], numbers[1])
+    }
+    :probe(:lamp, _) => match text {
+      "Steady low.\n" => :lamp(:low)
+      "Steady high.\n" => :lamp(:high)
+      "Pulsing.\n" => :lamp(:pulsing)
+      else => panic("not a lamp")
     }
   }
 }

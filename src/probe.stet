@@ -2,6 +2,16 @@
 import ./board { Board, Memory }
 import ./faults { Fault, Line, Part }
 
+// Both kinds watch the same traffic. One counts it, and the other only lights a lamp.
+pub type Probe = counter | lamp
+
+pub type Lamp = low | high | pulsing
+
+// Returns the lamp that's lit by a line that was high in this many of the accesses.
+pub fn lamp_for(high: Int, accesses: Int) -> Lamp {
+  if high == 0 { :low } else if high == accesses { :high } else { :pulsing }
+}
+
 pub type Wire = data_bit(Line) | address_line(Line)
 pub data Pin { part: Part, wire: Wire }
 

@@ -156,8 +156,8 @@ fn Session.obey(edit self, wanted: Command) -> Reply {
   // The session remembers each reading, and the scorecard counts just what was done.
   claim @seen
     == if wanted is :run(test) { old @seen + [(test, symptom(fault, test))] } else { old @seen }
-  claim @card.tests == old @card.tests + Int(wanted is :run(test) and test is not :probe(_))
-  claim @card.probes == old @card.probes + Int(wanted is :run(:probe(_)))
+  claim @card.tests == old @card.tests + Int(wanted is :run(test) and test is not :probe(_, _))
+  claim @card.probes == old @card.probes + Int(wanted is :run(:probe(_, _)))
   claim @card.hints
     == old @card.hints
       + Int(wanted is :suspects or (wanted is :hint and advice.suggest(before) is not none))
@@ -201,7 +201,7 @@ fn Session.obey(edit self, wanted: Command) -> Reply {
 
 fn Session.run(edit self, test: Test) -> Reply {
   reading = @job.run(test)
-  if test is :probe(_) { @card.probes += 1 } else { @card.tests += 1 }
+  if test is :probe(_, _) { @card.probes += 1 } else { @card.tests += 1 }
   @seen.push((test, reading))
   var reply = @report("your board", test, reading)
   if test is :sound(melody) { reply.sound = @job.record(melody) }

@@ -203,7 +203,7 @@ test "in any session, the symptoms are the planted fault's, and it stays a candi
   for move in moves {
     match move {
       :run(index) => session.check_symptom(fault, bench.all_tests[index])
-      :probe(index) => session.check_symptom(fault, :probe(probe.all_pins[index]))
+      :probe(index) => session.check_symptom(fault, :probe(:counter, probe.all_pins[index]))
       :answer(index) => expect session.say("answer {catalog[index].code()}").starts_with("Right")
         == look_alike(catalog[index], fault)
       :swap(part) => {
