@@ -1,18 +1,19 @@
 // Chooses the next test by running every test on every candidate. It never sees the real fault.
-import ./bench { Reading, Test, all_tests, symptom }
+import ./bench { Reading, Test, symptom, tests_with }
 import ./faults { Fault }
+import ./probe { Probe }
 
 // Returns the test that leaves the fewest candidates on average, or none if no test separates any
 // two. A tie goes to the earlier test.
-pub fn suggest(candidates: [Fault]) -> Test? {
+pub fn suggest(candidates: [Fault], kind: Probe) -> Test? {
   claim if result is some(test) {
-    all_tests.has(test) and any one in candidates {
+    tests_with(kind).has(test) and any one in candidates {
       any other in candidates { symptom(one, test) != symptom(other, test) }
     }
   }
 
   claim if result is none {
-    every test in all_tests {
+    every test in tests_with(kind) {
       every one in candidates {
         every other in candidates { symptom(one, test) == symptom(other, test) }
       }
@@ -21,11 +22,11 @@ pub fn suggest(candidates: [Fault]) -> Test? {
 
   // No test leaves fewer than the suggested one, and every test before it leaves more.
   claim if result is some(best) {
-    every test in all_tests { score(candidates, best) <= score(candidates, test) }
+    every test in tests_with(kind) { score(candidates, best) <= score(candidates, test) }
   }
 
   claim if result is some(best) {
-    all_tests.first_where(test => score(candidates, test) == score(candidates, best)) == best
+    tests_with(kind).first_where(test => score(candidates, test) == score(candidates, best)) == best
   }
 
   // Whichever candidate is the real fault, taking the hint rules out another.
@@ -35,7 +36,7 @@ pub fn suggest(candidates: [Fault]) -> Test? {
     }
   }
 
-  best = all_tests.min_by(test => score(candidates, test)) else panic("the bench has tests")
+  best = tests_with(kind).min_by(test => score(candidates, test)) else panic("the bench has tests")
   if separates(candidates, best) { return best }
 
   // Even the best test has the worst score, so every test has.

@@ -1,18 +1,22 @@
 import ./faults { catalog }
 import ./helpers { fault_named, pin_named }
 
-fn suggest_for(codes: [Str]) -> Test? { suggest(codes.map(code => fault_named(code))) }
+fn suggest_for(codes: [Str], kind: Probe) -> Test? {
+  suggest(codes.map(code => fault_named(code)), kind)
+}
 
 test "there's no suggestion when there's nothing to separate" {
-  expect suggest_for([]) is none
-  expect suggest_for(["U2 D0 low"]) is none
-  expect suggest_for(["U6 D0 low", "U6 D0 low"]) is none
+  kind = each(Probe.all)
+  expect suggest_for([], kind) is none
+  expect suggest_for(["U2 D0 low"], kind) is none
+  expect suggest_for(["U6 D0 low", "U6 D0 low"], kind) is none
 }
 
 test "the suggestion is a test that looks at the right part" {
-  expect suggest_for(["U1 D3 high", "U2 D3 high"]) == :memory(:sprites, :zeros)
-  expect suggest_for(["U8 frame", "U9 fade", "U9 tempo", "U8 blink"]) == :timers
-  expect suggest_for(["U6 D0 low", "U7 D0 low"]) == :probe(:counter, pin_named("U6 D0"))
+  kind = each(Probe.all)
+  expect suggest_for(["U1 D3 high", "U2 D3 high"], kind) == :memory(:sprites, :zeros)
+  expect suggest_for(["U8 frame", "U9 fade", "U9 tempo", "U8 blink"], kind) == :timers
+  expect suggest_for(["U6 D0 low", "U7 D0 low"], kind) == :probe(kind, pin_named("U6 D0"))
 }
 
 // The slow and obvious score: for each fault that might be real, how many would be left?
@@ -21,12 +25,12 @@ fn slow_score(candidates: [Fault], test: Test) -> Int {
   readings.sum(real => readings.count(reading => reading == real))
 }
 
-fn check_suggestion(candidates: [Fault]) {
-  scores = all_tests.map(test => slow_score(candidates, test))
+fn check_suggestion(candidates: [Fault], kind: Probe) {
+  scores = tests_with(kind).map(test => slow_score(candidates, test))
   fewest = scores.min() else panic("there are tests")
   earliest = scores.find(fewest) else panic("some test has that score")
   is_useful = fewest < candidates.size * candidates.size
-  expect suggest(candidates) == if is_useful { all_tests[earliest] } else { none }
+  expect suggest(candidates, kind) == if is_useful { tests_with(kind)[earliest] } else { none }
 }
 
 type Pick = Int where 0 <= it < catalog.size
@@ -34,26 +38,29 @@ type Pick = Int where 0 <= it < catalog.size
 test "the suggestion is the first of the tests that leave the fewest candidates" (
   picks: [Pick; 6],
 ) {
-  check_suggestion(Set.of(picks).keys().map(pick => catalog[pick]))
+  candidates = Set.of(picks).keys().map(pick => catalog[pick])
+  for kind in Probe.all { check_suggestion(candidates, kind) }
 }
 
 test "that's so of all the faults, and of each part's" {
-  check_suggestion(catalog)
-  for part in faults.Part.all { check_suggestion(part.faults()) }
+  kind = each(Probe.all)
+  check_suggestion(catalog, kind)
+  for part in faults.Part.all { check_suggestion(part.faults(), kind) }
 }
 
 // Follows the suggestions for every fault at once, and returns the most tests that any needs.
-fn longest_diagnosis(candidates: [Fault]) -> Int {
-  test = suggest(candidates) else {
+fn longest_diagnosis(candidates: [Fault], kind: Probe) -> Int {
+  test = suggest(candidates, kind) else {
     expect candidates.size == 1
     return 0
   }
 
   groups = candidates.group_by(candidate => symptom(candidate, test)).values()
   expect groups.size >= 2
-  1 + (groups.map(group => longest_diagnosis(group)).max() else panic("there are groups"))
+  1 + (groups.map(group => longest_diagnosis(group, kind)).max() else panic("there are groups"))
 }
 
 test "following the suggestions leaves just the real fault, within three tests or probes" {
-  expect longest_diagnosis(catalog) == 3
+  kind = each(Probe.all)
+  expect longest_diagnosis(catalog, kind) == 3
 }

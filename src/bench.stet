@@ -23,9 +23,16 @@ pub type Test = memory(Memory, Pattern) | frame(Screen) | sound(Melody) | timers
 // The tone RAM is missing, because the processor can only write to it.
 const readable: List<Memory> = [:tiles, :sprites]
 
-pub const all_tests: List<Test> = list_tests()
+const counter_tests: List<Test> = list_tests(:counter)
+const lamp_tests: List<Test> = list_tests(:lamp)
 
-fn list_tests() -> List<Test> {
+// Every test that a learner who holds this kind of probe can run.
+pub table tests_with(kind: Probe) -> [Test] {
+  :counter => counter_tests
+  :lamp    => lamp_tests
+}
+
+fn list_tests(kind: Probe) -> List<Test> {
   var tests = List<Test>()
   for memory in readable {
     for pattern in Pattern.all { tests.push(:memory(memory, pattern)) }
@@ -34,7 +41,7 @@ fn list_tests() -> List<Test> {
   for screen in Screen.all { tests.push(:frame(screen)) }
   for melody in Melody.all { tests.push(:sound(melody)) }
   tests.push(:timers)
-  for pin in all_pins { tests.push(:probe(:counter, pin)) }
+  for pin in all_pins { tests.push(:probe(kind, pin)) }
   tests
 }
 
@@ -115,18 +122,19 @@ pub fn record(switched_on: Board, melody: Melody) -> List<u8> {
 
 // Faults that look alike count as the same answer.
 pub fn look_alike(one: Fault, other: Fault) -> Bool {
-  claim result == every test in all_tests { symptom(one, test) == symptom(other, test) }
+  claim result == every test in tests_with(:counter) { symptom(one, test) == symptom(other, test) }
 
-  one == other or all_tests.all(test => symptom(one, test) == symptom(other, test))
+  one == other or tests_with(:counter).all(test => symptom(one, test) == symptom(other, test))
 }
 
 // Whether some test tells a board with this fault from a good one.
 pub fn shows(fault: Fault) -> Bool {
-  claim result == any test in all_tests { symptom(fault, test) != run(Board.good(), test) }
+  claim result
+    == any test in tests_with(:counter) { symptom(fault, test) != run(Board.good(), test) }
 
   not passes_every_test(Board.with_fault(fault))
 }
 
 pub fn passes_every_test(board: Board) -> Bool {
-  all_tests.all(test => run(board, test) == run(Board.good(), test))
+  tests_with(:counter).all(test => run(board, test) == run(Board.good(), test))
 }

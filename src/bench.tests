@@ -3,7 +3,8 @@ import ./helpers { broken }
 
 // Hints break their ties by this order.
 test "the tests are the memory patterns, and then frames, sounds, timers and probes" {
-  expect all_tests[..16].map(test => test.command()) == [
+  kind = each(Probe.all)
+  expect tests_with(kind)[..16].map(test => test.command()) == [
     "memory tiles zeros",
     "memory tiles ones",
     "memory tiles checker",
@@ -22,7 +23,7 @@ test "the tests are the memory patterns, and then frames, sounds, timers and pro
     "timers",
   ]
 
-  expect all_tests[16..] == all_pins.map(pin => Test.probe(:counter, pin))
+  expect tests_with(kind)[16..] == all_pins.map(pin => Test.probe(kind, pin))
 }
 
 test "a stuck bit shows only in a pattern that drives it the other way" {
@@ -72,15 +73,18 @@ test "joined lines in the tile latch repeat columns" {
   expect bad[..16] == concat([good[..4], good[..4], good[..4], good[12..16]])
 }
 
-fn all_readings(board: Board) -> List<Reading> { all_tests.map(test => run(board, test)) }
+fn all_readings(board: Board, kind: Probe) -> List<Reading> {
+  tests_with(kind).map(test => run(board, test))
+}
 
-test "every fault shows, and no two look alike" {
-  groups = catalog.group_by(fault => all_readings(Board.with_fault(fault)))
-  expect not groups.has(all_readings(Board.good())) and groups.size == catalog.size
+test "every fault shows, and no two look alike, with either probe" {
+  kind = each(Probe.all)
+  groups = catalog.group_by(fault => all_readings(Board.with_fault(fault), kind))
+  expect not groups.has(all_readings(Board.good(), kind)) and groups.size == catalog.size
 }
 
 test "every fault shows without a probe, and only the tone unit's stuck bits need one" {
-  tests = all_tests.filter(test => test is not :probe(_, _))
+  tests = tests_with(:counter).filter(test => test is not :probe(_, _))
   groups = catalog.group_by(fault => tests.map(test => symptom(fault, test)))
   expect not groups.has(tests.map(test => run(Board.good(), test)))
 

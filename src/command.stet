@@ -1,5 +1,5 @@
 // What the learner can type at the prompt.
-import ./bench { Test, all_tests }
+import ./bench { Test, tests_with }
 import ./faults { Fault, Part }
 
 pub type Command =
@@ -84,7 +84,8 @@ pub fn parse(line: Str) -> Command {
 fn parse_test(words: [Str]) -> Test {
   wanted = words.join(" ")
   mistake: Mistake = if words is ["probe", ..] { :unknown_pin } else { :unknown_test }
-  all_tests.first_where(test => test.command().equals_no_case_ascii(wanted)) else fail mistake
+  tests_with(:counter).first_where(test => test.command().equals_no_case_ascii(wanted))
+    else fail mistake
 }
 
 fn parse_fault(words: [Str]) -> Fault { Fault.parse(words) else fail Mistake.unknown_fault }

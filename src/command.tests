@@ -1,7 +1,7 @@
 import ./helpers { fault_named, pin_named }
 
 test "every test can be run by its command, and the help names its words" {
-  for test in all_tests {
+  for test in tests_with(:counter) {
     expect parse(test.command()) == :run(test)
     expect parse("good {test.command()}") == :run_good(test)
     if test is not :probe(_, _) {

@@ -76,7 +76,7 @@ test "a sound shows what was written beside what was heard" {
 }
 
 test "readings that differ never look the same" {
-  test = each(bench.all_tests)
+  test = each(bench.tests_with(each(probe.Probe.all)))
   readings = Set.of(catalog.map(fault => bench.symptom(fault, test))).keys()
   for style in Style.all {
     expect Set.of(readings.map(reading => show(reading, style))).size == readings.size
@@ -165,7 +165,7 @@ fn read_screen(text: Str, test: bench.Test, style: Style) -> Reading {
 }
 
 test "every reading that any fault gives can be read back from the screen" {
-  (test, style) = (each(bench.all_tests), each(Style.all))
+  (test, style) = (each(bench.tests_with(each(probe.Probe.all))), each(Style.all))
   for reading in Set.of(catalog.map(fault => bench.symptom(fault, test))) {
     expect read_screen(show(reading, style), test, style) == reading
   }

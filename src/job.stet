@@ -1,7 +1,7 @@
 // One repair job. The fault is private to this module, so the rest of the program can learn about
 // it only as the learner does.
 import random
-import ./bench { Reading, Test, all_tests, look_alike, shows, symptom }
+import ./bench { Reading, Test, look_alike, shows, symptom, tests_with }
 import ./board { Board }
 import ./faults { Fault, Part, catalog }
 import ./tone { Melody }
@@ -46,7 +46,8 @@ pub fn Job.record(self, melody: Melody) -> List<u8> {
 // Returns whether the answer is right. Either way, that's evidence too.
 pub fn Job.answer(edit self, guess: Fault) -> Bool {
   claim @fault == old @fault
-  claim result == every test in all_tests { symptom(guess, test) == symptom(@fault, test) }
+  claim result
+    == every test in tests_with(:counter) { symptom(guess, test) == symptom(@fault, test) }
 
   // Naming the planted fault is never marked wrong.
   claim if guess == @fault { result }

@@ -128,7 +128,7 @@ fn Session.obey(edit self, wanted: Command) -> Reply {
 
   // A hint names the suggested test, and says truly what it can leave.
   claim if wanted is :hint {
-    if advice.suggest(before) is some(test) {
+    if advice.suggest(before, :counter) is some(test) {
       readings = advice.readings_of(before, test)
       result.text
         == "Try `{test.command()}`. The {before.size} candidates give "
@@ -159,8 +159,9 @@ fn Session.obey(edit self, wanted: Command) -> Reply {
   claim @card.tests == old @card.tests + Int(wanted is :run(test) and test is not :probe(_, _))
   claim @card.probes == old @card.probes + Int(wanted is :run(:probe(_, _)))
   claim @card.hints
-    == old @card.hints
-      + Int(wanted is :suspects or (wanted is :hint and advice.suggest(before) is not none))
+    == old @card.hints + Int(
+      wanted is :suspects or (wanted is :hint and advice.suggest(before, :counter) is not none)
+    )
   claim @card.wrong_answers
     == old @card.wrong_answers + Int(wanted is :answer(guess) and not look_alike(guess, fault))
   claim @card.diagnosis
@@ -225,7 +226,7 @@ fn progress(candidates: [Fault]) -> Text {
   claim result.ends_with("the same answer.")
     == (candidates.size != 1 and every one in candidates {
       every other in candidates {
-        every test in bench.all_tests { symptom(one, test) == symptom(other, test) }
+        every test in bench.tests_with(:counter) { symptom(one, test) == symptom(other, test) }
       }
     })
 
@@ -297,7 +298,7 @@ fn explain(fault: Fault) -> Text {
 }
 
 fn Session.hint(edit self) -> Reply {
-  test = advice.suggest(@job.candidates) else return Reply {
+  test = advice.suggest(@job.candidates, :counter) else return Reply {
     text: "No test can narrow it down further. Type `suspects` to see what's left.\n",
   }
 

@@ -186,7 +186,7 @@ type FaultIndex = Int where 0 <= it < catalog.size
 type PinIndex = Int where 0 <= it < probe.all_pins.size
 
 // Probes are a move of their own, since there are so many that they'd crowd out the other tests.
-type TestIndex = Int where 0 <= it < bench.all_tests.size - probe.all_pins.size
+type TestIndex = Int where 0 <= it < bench.tests_with(:counter).size - probe.all_pins.size
 type Move = run(TestIndex) | probe(PinIndex) | answer(FaultIndex) | swap(Part) | hint | noise(Text)
 
 fn Session.check_symptom(edit self, fault: Fault, test: Test) {
@@ -202,7 +202,7 @@ test "in any session, the symptoms are the planted fault's, and it stays a candi
   var session = session_with(fault.code())
   for move in moves {
     match move {
-      :run(index) => session.check_symptom(fault, bench.all_tests[index])
+      :run(index) => session.check_symptom(fault, bench.tests_with(:counter)[index])
       :probe(index) => session.check_symptom(fault, :probe(:counter, probe.all_pins[index]))
       :answer(index) => expect session.say("answer {catalog[index].code()}").starts_with("Right")
         == look_alike(catalog[index], fault)
