@@ -121,20 +121,19 @@ pub fn record(switched_on: Board, melody: Melody) -> List<u8> {
 }
 
 // Faults that look alike count as the same answer.
-pub fn look_alike(one: Fault, other: Fault) -> Bool {
-  claim result == every test in tests_with(:counter) { symptom(one, test) == symptom(other, test) }
+pub fn look_alike(one: Fault, other: Fault, kind: Probe) -> Bool {
+  claim result == every test in tests_with(kind) { symptom(one, test) == symptom(other, test) }
 
-  one == other or tests_with(:counter).all(test => symptom(one, test) == symptom(other, test))
+  one == other or tests_with(kind).all(test => symptom(one, test) == symptom(other, test))
 }
 
 // Whether some test tells a board with this fault from a good one.
-pub fn shows(fault: Fault) -> Bool {
-  claim result
-    == any test in tests_with(:counter) { symptom(fault, test) != run(Board.good(), test) }
+pub fn shows(fault: Fault, kind: Probe) -> Bool {
+  claim result == any test in tests_with(kind) { symptom(fault, test) != run(Board.good(), test) }
 
-  not passes_every_test(Board.with_fault(fault))
+  not passes_every_test(Board.with_fault(fault), kind)
 }
 
-pub fn passes_every_test(board: Board) -> Bool {
-  tests_with(:counter).all(test => run(board, test) == run(Board.good(), test))
+pub fn passes_every_test(board: Board, kind: Probe) -> Bool {
+  tests_with(kind).all(test => run(board, test) == run(Board.good(), test))
 }

@@ -1,6 +1,7 @@
 // What the learner can type at the prompt.
 import ./bench { Test, tests_with }
 import ./faults { Fault, Part }
+import ./probe { Probe }
 
 pub type Command =
   | run(Test)
@@ -58,7 +59,8 @@ pub const help = """
 
   """
 
-pub fn parse(line: Str) -> Command {
+// A `probe` command is for the kind of probe that the learner holds.
+pub fn parse(line: Str, kind: Probe) -> Command {
   lowered = line.lower_ascii()
   words = lowered.words().list()
   match words[..] {
@@ -71,20 +73,20 @@ pub fn parse(line: Str) -> Command {
     ["answer", ..] => :answer(parse_fault(words[1..]))
     ["swap", label] => :swap(Part.parse(label) else fail Mistake.unknown_part)
     ["swap", ..] => fail Mistake.unknown_part
-    ["good", ..] => :run_good(parse_test(words[1..]))
+    ["good", ..] => :run_good(parse_test(words[1..], kind))
     ["try", ..] => {
       on = words.find("on") else fail Mistake.incomplete_try
-      :run_with(parse_fault(words[1..on]), parse_test(words[on + 1..]))
+      :run_with(parse_fault(words[1..on]), parse_test(words[on + 1..], kind))
     }
-    ["memory" | "frame" | "sound" | "timers" | "probe", ..] => :run(parse_test(words))
+    ["memory" | "frame" | "sound" | "timers" | "probe", ..] => :run(parse_test(words, kind))
     else => fail Mistake.unknown_command
   }
 }
 
-fn parse_test(words: [Str]) -> Test {
+fn parse_test(words: [Str], kind: Probe) -> Test {
   wanted = words.join(" ")
   mistake: Mistake = if words is ["probe", ..] { :unknown_pin } else { :unknown_test }
-  tests_with(:counter).first_where(test => test.command().equals_no_case_ascii(wanted))
+  tests_with(kind).first_where(test => test.command().equals_no_case_ascii(wanted))
     else fail mistake
 }
 

@@ -4,21 +4,22 @@ import random
 import ./bench { Reading, Test, look_alike, shows, symptom, tests_with }
 import ./board { Board }
 import ./faults { Fault, Part, catalog }
+import ./probe { Probe }
 import ./tone { Melody }
 
 // The candidates are the faults that fit everything that the learner has seen.
-pub type Job { fault: Fault, pub readonly candidates: List<Fault> }
+pub type Job { fault: Fault, pub readonly probe: Probe, pub readonly candidates: List<Fault> }
   claim @candidates.has(@fault)
-  claim shows(@fault)
+  claim shows(@fault, @probe)
 
 // Lets other modules' claims name the fault. Their code can't call it.
 pub spec fn Job.planted(self) -> Fault { @fault }
 
-pub fn Job.new(fault: Fault) -> Job {
-  require catalog.has(fault), shows(fault)
-  claim result.fault == fault and result.candidates == catalog
+pub fn Job.new(fault: Fault, kind: Probe) -> Job {
+  require catalog.has(fault), shows(fault, kind)
+  claim result.fault == fault and result.probe == kind and result.candidates == catalog
 
-  Job { fault, candidates: catalog }
+  Job { fault, probe: kind, candidates: catalog }
 }
 
 // Picks the part first, since otherwise the timer chips, with so few faults, would hardly come up.
@@ -30,7 +31,7 @@ pub fn fault_for(job_number: Int) -> Fault {
 
 // Runs a test on the faulty board, and then on each candidate, to see which of them still fit.
 pub fn Job.run(edit self, test: Test) -> Reading {
-  claim @fault == old @fault
+  claim @fault == old @fault and @probe == old @probe
   claim result == bench.run(Board.with_fault(@fault), test)
   claim @candidates == (old @candidates).filter(candidate => symptom(candidate, test) == result)
 
@@ -45,17 +46,17 @@ pub fn Job.record(self, melody: Melody) -> List<u8> {
 
 // Returns whether the answer is right. Either way, that's evidence too.
 pub fn Job.answer(edit self, guess: Fault) -> Bool {
-  claim @fault == old @fault
-  claim result
-    == every test in tests_with(:counter) { symptom(guess, test) == symptom(@fault, test) }
+  claim @fault == old @fault and @probe == old @probe
+  claim result == every test in tests_with(@probe) { symptom(guess, test) == symptom(@fault, test) }
 
   // Naming the planted fault is never marked wrong.
   claim if guess == @fault { result }
 
-  claim @candidates == (old @candidates).filter(candidate => look_alike(guess, candidate) == result)
+  claim @candidates
+    == (old @candidates).filter(candidate => look_alike(guess, candidate, @probe) == result)
 
-  is_right = look_alike(guess, @fault)
-  @candidates.retain(candidate => look_alike(guess, candidate) == is_right)
+  is_right = look_alike(guess, @fault, @probe)
+  @candidates.retain(candidate => look_alike(guess, candidate, @probe) == is_right)
   is_right
 }
 
@@ -63,27 +64,27 @@ pub data Repair { fault: Fault, board: Board }
 
 // Fits a new part, and runs every test to see whether that mended the board.
 pub fn Job.swap(edit self, part: Part) -> Repair? {
-  claim @fault == old @fault
+  claim @fault == old @fault and @probe == old @probe
   claim (result is not none) == (part == @fault.part)
   claim if result is some(repair) { repair.fault == @fault and repair.board == Board.good() }
 
   // A fault that no test showed would pass with any new part. The catalog has none, by its tests.
   claim @candidates == (old @candidates).filter(candidate => {
-    (candidate.part == part or not shows(candidate)) == (part == @fault.part)
+    (candidate.part == part or not shows(candidate, @probe)) == (part == @fault.part)
   })
 
-  is_mended = mends(part, @fault)
-  @candidates.retain(candidate => mends(part, candidate) == is_mended)
+  is_mended = mends(part, @fault, @probe)
+  @candidates.retain(candidate => mends(part, candidate, @probe) == is_mended)
   if is_mended { Repair { fault: @fault, board: swapped(part, @fault) } } else { none }
 }
 
 fn swapped(part: Part, fault: Fault) -> Board { Board.with_fault(fault).with_new_part(part) }
 
-fn mends(part: Part, fault: Fault) -> Bool {
-  claim result == (part == fault.part or not shows(fault))
+fn mends(part: Part, fault: Fault, kind: Probe) -> Bool {
+  claim result == (part == fault.part or not shows(fault, kind))
 
   proof board.only_the_faulty_part_matters(fault, part)
-  bench.passes_every_test(swapped(part, fault))
+  bench.passes_every_test(swapped(part, fault), kind)
 }
 
 pub fn Job.give_up(self) -> Fault { @fault }

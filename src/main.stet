@@ -65,7 +65,8 @@ fn work(options: Options) -> u8 {
   }
 
   job_number = options.job else Random.below(random_jobs)
-  var session = Session.new(job_number, options.style else default_style()), input = io.stdin()
+  var session = Session.new(job_number, options.style else default_style(), :counter)
+  var input = io.stdin()
   is_typed = Terminal.is_terminal(:input)
   var exit_code = u8(0)
   io.write_stdout(session.greeting())

@@ -1,6 +1,7 @@
 // How the learner went about a job.
 import ./bench { look_alike }
 import ./faults { Fault, Part }
+import ./probe { Probe }
 
 // The first right answer is a guess if more than one candidate was left just before it.
 pub type Diagnosis = unnamed | guessed | narrowed
@@ -18,12 +19,12 @@ pub data Scorecard {
 }
 
 // A swap isn't held against the learner if no test could have cleared that part.
-fn Scorecard.wasted_parts(self, fault: Fault) -> Int {
-  @needless_swaps.count(part => not part.faults().any(other => look_alike(other, fault)))
+fn Scorecard.wasted_parts(self, fault: Fault, kind: Probe) -> Int {
+  @needless_swaps.count(part => not part.faults().any(other => look_alike(other, fault, kind)))
 }
 
-pub fn Scorecard.summary(self, fault: Fault) -> Text {
-  wasted = @wasted_parts(fault)
+pub fn Scorecard.summary(self, fault: Fault, kind: Probe) -> Text {
+  wasted = @wasted_parts(fault, kind)
   counts = [
     @tests.with_noun("test", "tests"),
     @probes.with_noun("probe", "probes"),

@@ -4,6 +4,7 @@ part of session
 // The two sessions differ in nothing but the planted fault.
 spec fn are_twins(one: Session, two: Session) -> Bool {
   one.job_number == two.job_number
+    and one.job.probe == two.job.probe
     and one.job.candidates == two.job.candidates
     and one.style == two.style
     and one.seen == two.seen
@@ -35,7 +36,7 @@ pub fn replies_tell_only_the_evidence(
 
   // or the same verdict,
   prove if is_hidden and wanted is :answer(guess) {
-    look_alike(guess, other) == look_alike(guess, fault)
+    look_alike(guess, other, real.job.probe) == look_alike(guess, fault, real.job.probe)
   }
 
   // or failed with the same new part.

@@ -8,6 +8,7 @@ import ./command { Command }
 import ./display { Style }
 import ./faults { Fault, Part, catalog }
 import ./job { Job }
+import ./probe { Probe }
 import ./scorecard { Scorecard }
 
 const manual: Str = embed "manual.txt"
@@ -25,8 +26,9 @@ pub type Session {
 // `sound` is what came out of the speaker, if the command played anything.
 pub data Reply { text: Text, sound: List<u8>? = none, is_last: Bool = false }
 
-pub fn Session.new(job_number: Int, style: Style) -> Session {
+pub fn Session.new(job_number: Int, style: Style, kind: Probe) -> Session {
   claim result.job.planted() == job.fault_for(job_number) and result.job.candidates == catalog
+  claim result.job.probe == kind
 
   // The fault is nowhere but in the job, and the scorecard starts empty.
   claim result.job_number == job_number and result.style == style and result.seen.is_empty()
@@ -39,7 +41,7 @@ pub fn Session.new(job_number: Int, style: Style) -> Session {
     diagnosis: :unnamed,
   }
 
-  Session { job_number, job: Job.new(job.fault_for(job_number)), style }
+  Session { job_number, job: Job.new(job.fault_for(job_number), kind), style }
 }
 
 pub fn Session.greeting(self) -> Text {
@@ -53,13 +55,16 @@ pub fn Session.farewell(self) -> Text {
 
 pub fn Session.respond(edit self, line: Str) -> Reply {
   // A command is obeyed once, and that's the reply. Any other line changes nothing.
-  claim if command.parse(line) returns wanted { (self, result) == obeyed(old self, wanted) }
-  claim if command.parse(line) fails mistake {
+  claim if command.parse(line, old @job.probe) returns wanted {
+    (self, result) == obeyed(old self, wanted)
+  }
+
+  claim if command.parse(line, old @job.probe) fails mistake {
     self == old self
       and result == Reply { text: if line.is_blank() { "" } else { "{mistake.advice}\n" } }
   }
 
-  wanted = command.parse(line) catch mistake {
+  wanted = command.parse(line, @job.probe) catch mistake {
     return Reply { text: if line.is_blank() { "" } else { "{mistake.advice}\n" } }
   }
 
@@ -76,7 +81,8 @@ fn obeyed(session: Session, wanted: Command) -> (Session, Reply) {
 fn Session.obey(edit self, wanted: Command) -> Reply {
   spec fault = (old @job).planted()
   spec before = (old @job).candidates
-  claim @job.planted() == fault
+  spec kind = (old @job).probe
+  claim @job.planted() == fault and @job.probe == kind
 
   // A test shows the faulty board's reading, says truly whether that's normal, and leaves the
   // candidates that give it.
@@ -86,7 +92,7 @@ fn Session.obey(edit self, wanted: Command) -> Reply {
     result.text
         == "[{test.command()}, on your board]\n{display.show(reading, old @style)}"
           + (if is_normal { "Same as" } else { "Differs from" })
-          + " a good board. {progress(@job.candidates)}\n"
+          + " a good board. {progress(@job.candidates, kind)}\n"
       and @job.candidates == before.filter(candidate => symptom(candidate, test) == reading)
   }
 
@@ -100,35 +106,40 @@ fn Session.obey(edit self, wanted: Command) -> Reply {
   }
 
   claim if wanted is :answer(guess) {
-    is_right = look_alike(guess, fault)
-    result.text.starts_with(if is_right { "Right! " } else { "No. {progress(@job.candidates)}\n" })
-      and @job.candidates == before.filter(candidate => look_alike(guess, candidate) == is_right)
+    is_right = look_alike(guess, fault, kind)
+    result.text.starts_with(
+      if is_right { "Right! " } else { "No. {progress(@job.candidates, kind)}\n" }
+    )
+      and @job.candidates
+        == before.filter(candidate => look_alike(guess, candidate, kind) == is_right)
   }
 
   // A right answer's reply names the real fault, unless there's still more than one candidate.
-  claim if wanted is :answer(guess) and look_alike(guess, fault) and @job.candidates.size == 1 {
+  claim if wanted is :answer(guess)
+      and look_alike(guess, fault, kind)
+      and @job.candidates.size == 1 {
     result.text.starts_with("Right! The fault: {fault.description()}.")
   }
 
   // The faulty part can always be swapped, and only that or leaving ends the job.
   claim result.is_last == (wanted is :give_up | :quit or wanted == :swap(fault.part))
   claim if wanted == :swap(fault.part) {
-    result.text.ends_with(explain(fault) + (old @card).summary(fault))
+    result.text.ends_with(explain(fault, kind) + (old @card).summary(fault, kind))
   }
 
   claim if wanted is :swap(part) and part != fault.part {
     if (old @card).needless_swaps.has(part) {
       self == old self
     } else {
-      result.text.ends_with("but the board still fails. {progress(@job.candidates)}\n")
+      result.text.ends_with("but the board still fails. {progress(@job.candidates, kind)}\n")
         and @job.candidates
-          == before.filter(candidate => candidate.part != part and bench.shows(candidate))
+          == before.filter(candidate => candidate.part != part and bench.shows(candidate, kind))
     }
   }
 
   // A hint names the suggested test, and says truly what it can leave.
   claim if wanted is :hint {
-    if advice.suggest(before, :counter) is some(test) {
+    if advice.suggest(before, kind) is some(test) {
       readings = advice.readings_of(before, test)
       result.text
         == "Try `{test.command()}`. The {before.size} candidates give "
@@ -140,7 +151,7 @@ fn Session.obey(edit self, wanted: Command) -> Reply {
   }
 
   // The other replies are about the job or the board that they should be.
-  claim if wanted is :suspects { result.text.starts_with(progress(@job.candidates)) }
+  claim if wanted is :suspects { result.text.starts_with(progress(@job.candidates, kind)) }
   claim if wanted is :give_up { result.text.starts_with("The fault: {fault.description()}.") }
   claim if wanted is :run_good(test) {
     result.text
@@ -159,15 +170,15 @@ fn Session.obey(edit self, wanted: Command) -> Reply {
   claim @card.tests == old @card.tests + Int(wanted is :run(test) and test is not :probe(_, _))
   claim @card.probes == old @card.probes + Int(wanted is :run(:probe(_, _)))
   claim @card.hints
-    == old @card.hints + Int(
-      wanted is :suspects or (wanted is :hint and advice.suggest(before, :counter) is not none)
-    )
+    == old @card.hints
+      + Int(wanted is :suspects or (wanted is :hint and advice.suggest(before, kind) is not none))
   claim @card.wrong_answers
-    == old @card.wrong_answers + Int(wanted is :answer(guess) and not look_alike(guess, fault))
+    == old @card.wrong_answers
+      + Int(wanted is :answer(guess) and not look_alike(guess, fault, kind))
   claim @card.diagnosis
     == if old @card.diagnosis == :unnamed
         and wanted is :answer(guess)
-        and look_alike(guess, fault) {
+        and look_alike(guess, fault, kind) {
           if before.size > 1 { :guessed } else { :narrowed }
         } else {
           old @card.diagnosis
@@ -195,7 +206,7 @@ fn Session.obey(edit self, wanted: Command) -> Reply {
     :suspects => @suspects()
     :manual => Reply { text: manual }
     :help => Reply { text: command.help }
-    :give_up => Reply { text: explain(@job.give_up()), is_last: true }
+    :give_up => Reply { text: explain(@job.give_up(), @job.probe), is_last: true }
     :quit => Reply { text: @farewell(), is_last: true }
   }
 }
@@ -208,7 +219,7 @@ fn Session.run(edit self, test: Test) -> Reply {
   if test is :sound(melody) { reply.sound = @job.record(melody) }
   is_normal = reading == bench.run(Board.good(), test)
   comparison = if is_normal { "Same as a good board." } else { "Differs from a good board." }
-  reply.text.add("{comparison} {progress(@job.candidates)}\n")
+  reply.text.add("{comparison} {progress(@job.candidates, @job.probe)}\n")
   reply
 }
 
@@ -219,19 +230,19 @@ fn Session.compare(self, whose: Str, board: Board, test: Test) -> Reply {
   reply
 }
 
-fn progress(candidates: [Fault]) -> Text {
+fn progress(candidates: [Fault], kind: Probe) -> Text {
   claim result.starts_with("{candidates.size} candidate")
 
   // It says that they're the same answer just when no test tells any two of them apart.
   claim result.ends_with("the same answer.")
     == (candidates.size != 1 and every one in candidates {
       every other in candidates {
-        every test in bench.tests_with(:counter) { symptom(one, test) == symptom(other, test) }
+        every test in bench.tests_with(kind) { symptom(one, test) == symptom(other, test) }
       }
     })
 
   if candidates.size == 1 { return "1 candidate is left." }
-  if candidates.all(candidate => look_alike(candidate, candidates[0])) {
+  if candidates.all(candidate => look_alike(candidate, candidates[0], kind)) {
     return "{candidates.size} candidates are left, and they're the same answer."
   }
 
@@ -245,7 +256,7 @@ fn Session.answer(edit self, guess: Fault) -> Reply {
       @card.diagnosis = if is_narrowed { :narrowed } else { :guessed }
     }
 
-    return Reply { text: "Right! {diagnosis(@job.candidates)}" }
+    return Reply { text: "Right! {diagnosis(@job.candidates, @job.probe)}" }
   }
 
   @card.wrong_answers += 1
@@ -254,14 +265,14 @@ fn Session.answer(edit self, guess: Fault) -> Reply {
     none => "None of the tests that you've run would show the difference."
   }
 
-  Reply { text: "No. {progress(@job.candidates)}\n{reason}\n" }
+  Reply { text: "No. {progress(@job.candidates, @job.probe)}\n{reason}\n" }
 }
 
 // A right answer may name a sound part that only looks faulty, so this goes by the candidates.
-fn diagnosis(candidates: [Fault]) -> Text {
+fn diagnosis(candidates: [Fault], kind: Probe) -> Text {
   claim if candidates is [only] { result.starts_with("The fault: {only.description()}.") }
 
-  if candidates is [only] { return "{explain(only)}Now swap the part.\n" }
+  if candidates is [only] { return "{explain(only, kind)}Now swap the part.\n" }
   lines = candidates.map(candidate => "  {candidate.description()}\n")
   "The fault is one of these, and no test can tell which:\n{lines.join("")}"
     + "Now swap one of their parts, and the other if the board still fails.\n"
@@ -272,24 +283,26 @@ fn Session.swap(edit self, part: Part) -> Reply {
   fitted = "You fit a new {part.title} at {part.label}"
   repair = @job.swap(part) else {
     @card.needless_swaps.push(part)
-    return Reply { text: "{fitted}, but the board still fails. {progress(@job.candidates)}\n" }
+    return Reply {
+      text: "{fitted}, but the board still fails. {progress(@job.candidates, @job.probe)}\n",
+    }
   }
 
   picture = display.show(bench.run(repair.board, :frame(:game)), @style)
   Reply {
     text: "{picture}{fitted}, and the board passes every test.\n"
-      + explain(repair.fault)
-      + @card.summary(repair.fault),
+      + explain(repair.fault, @job.probe)
+      + @card.summary(repair.fault, @job.probe),
     is_last: true,
   }
 }
 
-fn explain(fault: Fault) -> Text {
+fn explain(fault: Fault, kind: Probe) -> Text {
   claim result.starts_with("The fault: {fault.description()}.")
 
   var text = "The fault: {fault.description()}.\n"
   for other in catalog {
-    if other != fault and look_alike(other, fault) {
+    if other != fault and look_alike(other, fault, kind) {
       text.add("No test can tell that from {other.code()}, so they're the same answer.\n")
     }
   }
@@ -298,7 +311,7 @@ fn explain(fault: Fault) -> Text {
 }
 
 fn Session.hint(edit self) -> Reply {
-  test = advice.suggest(@job.candidates, :counter) else return Reply {
+  test = advice.suggest(@job.candidates, @job.probe) else return Reply {
     text: "No test can narrow it down further. Type `suspects` to see what's left.\n",
   }
 
@@ -317,7 +330,7 @@ const most_listed = 4
 
 fn Session.suspects(edit self) -> Reply {
   @card.hints += 1
-  Reply { text: "{progress(@job.candidates)}\n{list_by_part(@job.candidates)}" }
+  Reply { text: "{progress(@job.candidates, @job.probe)}\n{list_by_part(@job.candidates)}" }
 }
 
 fn list_by_part(candidates: [Fault]) -> Text {

@@ -1,8 +1,7 @@
 import ./helpers { fault_named }
-import ./probe
 
-fn session_with(code: Str) -> Session {
-  Session { ..Session.new(1, :plain), job: Job.new(fault_named(code)) }
+fn session_with(code: Str, kind: Probe = :counter) -> Session {
+  Session { ..Session.new(1, :plain, kind), job: Job.new(fault_named(code), kind) }
 }
 
 fn Session.say(edit self, line: Str) -> Text { @respond(line).text }
@@ -40,11 +39,13 @@ test "looking at other boards rules nothing out" {
 }
 
 test "a probe tells a stuck bit in the tone RAM from one in its latch" {
-  (code, reading, comparison) = each(
-    ("U6 D2 high", "Steady high: high for 32 of 32 accesses.", "Differs from"),
-    ("U7 D2 high", "Pulsing: high for 16 of 32 accesses.", "Same as"),
+  (code, kind, reading, comparison) = each(
+    ("U6 D2 high", Probe.counter, "Steady high: high for 32 of 32 accesses.", "Differs from"),
+    ("U7 D2 high", Probe.counter, "Pulsing: high for 16 of 32 accesses.", "Same as"),
+    ("U6 D2 high", Probe.lamp, "Steady high.", "Differs from"),
+    ("U7 D2 high", Probe.lamp, "Pulsing.", "Same as"),
   )
-  var session = session_with(code)
+  var session = session_with(code, kind)
   expect session.say("sound scale").ends_with("3 candidates are left.\n")  // U1 sounds the same.
   expect session.say("memory tiles zeros").ends_with("2 candidates are left.\n")
   expect session.say("hint").starts_with("Try `probe U6 D2`.")
@@ -53,9 +54,22 @@ test "a probe tells a stuck bit in the tone RAM from one in its latch" {
   expect session.job.candidates == [fault_named(code)]
 }
 
+test "a count that the lamp probe doesn't show is no evidence" {
+  var session = session_with("U3 A3 A5", :lamp)
+  expect session.say("probe U3 A5").lines() == [
+    "[probe U3 A5, on your board]",
+    "Pulsing.",
+    "Same as a good board. 277 candidates are left.",
+  ]
+  expect session.say("answer U2 A3 A5").lines() == [
+    "No. 276 candidates are left.",
+    "None of the tests that you've run would show the difference.",
+  ]
+}
+
 // No two of the board's faults look alike, so no session gets this reply.
 test "a right answer that left two candidates would list both" {
-  expect diagnosis([fault_named("U6 D2 high"), fault_named("U7 D2 high")]).lines() == [
+  expect diagnosis([fault_named("U6 D2 high"), fault_named("U7 D2 high")], :counter).lines() == [
     "The fault is one of these, and no test can tell which:",
     "  data bit D2 is stuck high in U6, the tone RAM",
     "  data bit D2 is stuck high in U7, the tone latch",
@@ -198,14 +212,14 @@ test "in any session, the symptoms are the planted fault's, and it stays a candi
   moves: [Move; 4],
 ) {
   set_time_limit(120s)
-  fault = catalog[planted]
-  var session = session_with(fault.code())
+  (fault, kind) = (catalog[planted], each(Probe.all))
+  var session = session_with(fault.code(), kind)
   for move in moves {
     match move {
-      :run(index) => session.check_symptom(fault, bench.tests_with(:counter)[index])
-      :probe(index) => session.check_symptom(fault, :probe(:counter, probe.all_pins[index]))
+      :run(index) => session.check_symptom(fault, bench.tests_with(kind)[index])
+      :probe(index) => session.check_symptom(fault, :probe(kind, probe.all_pins[index]))
       :answer(index) => expect session.say("answer {catalog[index].code()}").starts_with("Right")
-        == look_alike(catalog[index], fault)
+        == look_alike(catalog[index], fault, kind)
       :swap(part) => {
         expect session.respond("swap {part.label}").is_last == (part == fault.part)
         if part == fault.part { return }
@@ -255,7 +269,8 @@ test "two jobs get the same replies for just as long as each one's fault is the 
     ("U8 frame", "U8 blink", "timers"),
     ("U7 A0 A1", "U7 A1 A2", "sound tune"),
   )
-  var real = session_with(code), twin = session_with(other_code)
+  kind = each(Probe.all)
+  var real = session_with(code, kind), twin = session_with(other_code, kind)
   for line in [
     "memory tiles zeros",
     "answer U4 D0 low",
@@ -281,4 +296,20 @@ test "two jobs get the same replies for just as long as each one's fault is the 
     expect is_same == (line != first_difference)
     if not is_same { break }
   }
+}
+
+test "a probe leaves just the faults whose `try` prints what your board did" {
+  (code, kind) = (each("U3 A3 A5", "U1 A3 A5", "U2 A0 A5", "U1 D1 low"), each(Probe.all))
+  pin = each("U1 A3", "U3 A5", "U2 D0", "U2 D1", "U7 D0")
+  var session = session_with(code, kind)
+  shown = session.say("probe {pin}")
+  var alike = List<Fault>()
+  for fault in catalog {
+    tried = session.say("try {fault.code()} on probe {pin}")
+    if tried.lines()[1] == shown.lines()[1] { alike.push(fault) }
+  }
+
+  normal = session.say("good probe {pin}")
+  expect session.job.candidates == alike
+  expect shown.contains("Same as") == (normal.lines()[1] == shown.lines()[1])
 }
