@@ -3,17 +3,21 @@ import cli
 import io
 import ./display { Style }
 import ./job
+import ./probe { Probe }
 import ./session { Session }
 import ./wav
 
 // Plants a fault in an arcade board, for you to find and repair. Type `help` at its prompt.
 data Options {
-  job: Int?,         // which job to work on (the same number always has the same fault)
-  style: Style?,     // how to draw pictures (in color on a terminal, unless NO_COLOR is set)
-  sound: cli.File?,  // save each sound test to this WAV file, in place of the one before
+  job: Int?,                // which job to work on (the same number always has the same fault)
+  style: Style?,            // how to draw pictures (in color on a terminal, unless NO_COLOR is set)
+  probe: Probe = :counter,  // which logic probe to use (a lamp probe shows no count)
+  sound: cli.File?,         // save each sound test to this WAV file, in place of the one before
 }
 
-Options is cli.Cli { job as "--job NUMBER", style as "--style" }
+Options is cli.Cli {
+  job as "--job NUMBER", style as "--style", probe as "--probe"
+}
 
 // A job that's picked at random gets a number that's short enough to remember.
 const random_jobs = 100_000
@@ -65,7 +69,7 @@ fn work(options: Options) -> u8 {
   }
 
   job_number = options.job else Random.below(random_jobs)
-  var session = Session.new(job_number, options.style else default_style(), :counter)
+  var session = Session.new(job_number, options.style else default_style(), options.probe)
   var input = io.stdin()
   is_typed = Terminal.is_terminal(:input)
   var exit_code = u8(0)

@@ -39,6 +39,29 @@ test "a bad option is refused" with scenarios {
   with_tool(() => { expect run_command("--job seven").exit_code == 2 })
 }
 
+test "a probe with any other name, or none, is refused" with scenarios {
+  name = each("scope", "lamps", "")
+  with_tool(() => {
+    result = run_command("--job 7 --probe {name}", input: "quit\n")
+    expect result.exit_code == 2 and result.stdout == "" and result.stderr.contains("--probe")
+  })
+}
+
+test "--help gives the probe's option and its names" with scenarios {
+  with_tool(() => {
+    usage = run_command("--help").stdout
+    expect usage.contains("--probe NAME") and usage.contains("counter, lamp")
+  })
+}
+
+test "a job's number gives the same fault and greeting with either probe" with scenarios {
+  number = each(1..=10)
+  with_tool(() => {
+    expect run_command("--job {number} --probe lamp", input: "give up")
+      == run_command("--job {number}", input: "give up")
+  })
+}
+
 test "pictures are in color on a terminal, unless that's turned off" with scenarios {
   (arguments, has_terminal, is_color) = each(
     ("", true, true),
@@ -74,10 +97,11 @@ test "a sound that can't be saved is reported, and the job goes on" with scenari
 }
 
 // Plays a whole job, and compares all that it prints after the greeting.
-fn check_job(number: Int, commands: [Str], replies: Str) {
+fn check_job(number: Int, commands: [Str], replies: Str, options: Str = "") {
   stdout = "{greeting.replace("Job 7", "Job {number}")}\n{replies}\n"
   with_tool(() => {
-    expect run_command("--job {number}", input: commands.join("\n")) == CommandResult { stdout }
+    expect run_command("--job {number} {options}", input: commands.join("\n"))
+      == CommandResult { stdout }
   })
 }
 
@@ -492,4 +516,259 @@ test "a hint suggests a probe when no other test would help" with scenarios {
     2 tests, 1 probe, 2 hints, 0 wrong answers, 0 wasted parts.
     A sound repair. Try the next with no hints and no wrong answers.
     """)
+}
+
+test "the lamp probe clears U6 of a bit that's stuck high in U7" with scenarios {
+  commands = ["sound tune", "probe U7 D3", "probe U6 D3", "answer U7 D3 high", "swap U7"]
+  check_job(
+    7,
+    commands,
+    """
+      [sound tune, on your board]
+                written           heard          pitch (o written, # heard)
+        beat    Hz  loud     Hz  loud  fades to
+           0   440   240    504   248        99  |      o#                        |
+           1   520   143    584   143        59  |        o#                      |
+           2   656   143    720   143        59  |          o#                    |
+           3   880   143    880   143        59  |             #                  |
+           4   832   240    832   248        99  |             #                  |
+           5   656   143    720   143        59  |          o#                    |
+           6   496   143    496   143        59  |       #                        |
+           7   832   143    832   143        59  |             #                  |
+           8  1048   240   1112   248        99  |                o#              |
+           9   656   143    720   143        59  |          o#                    |
+          10   520   143    584   143        59  |        o#                      |
+          11  1048   143   1112   143        59  |                o#              |
+          12   984   240    984   248        99  |               #                |
+          13   784   143    848   143        59  |            o#                  |
+          14   656   143    720   143        59  |          o#                    |
+          15   880   143    880   143        59  |             #                  |
+      Differs from a good board. 3 candidates are left.
+
+      [probe U7 D3, on your board]
+      Steady high.
+      Differs from a good board. 3 candidates are left.
+
+      [probe U6 D3, on your board]
+      Pulsing.
+      Same as a good board. 1 candidate is left.
+
+      Right! The fault: data bit D3 is stuck high in U7, the tone latch.
+      Now swap the part.
+
+      {mended_picture()}
+      You fit a new tone latch at U7, and the board passes every test.
+      The fault: data bit D3 is stuck high in U7, the tone latch.
+      1 test, 2 probes, 0 hints, 0 wrong answers, 0 wasted parts.
+      A master's repair: you read the fault from its symptoms alone.
+      """,
+    "--probe lamp",
+  )
+}
+
+test "the lamp probe finds a bit that's stuck low in U7" with scenarios {
+  commands = ["sound scale", "probe U6 D5", "probe U7 D5", "answer U7 D5 low", "swap U7"]
+  check_job(
+    15,
+    commands,
+    """
+      [sound scale, on your board]
+                written           heard          pitch (o written, # heard)
+        beat    Hz  loud     Hz  loud  fades to
+           0   120   255    120   223        91  | #                              |
+           1   240   240    240   208        84  |   #                            |
+           2   360   225    104   193        77  | #   o                          |
+           3   480   210    224   210        84  |   #   o                        |
+           4   600   195    600   195        79  |         #                      |
+           5   720   180    720   148        60  |           #                    |
+           6   840   165    584   133        55  |         #   o                  |
+           7   960   150    704   150        62  |           #   o                |
+           8  1080   135   1080   135        56  |                #               |
+           9  1200   120   1200    88        37  |                  #             |
+          10  1320   105   1064    73        30  |                #   o           |
+          11  1440    90   1184    90        38  |                  #   o         |
+          12  1560    75   1560    75        31  |                        #       |
+          13  1680    60   1680    28        13  |                          #     |
+          14  1800    45   1544    13         7  |                        #   o   |
+          15  1920    30   1664    30        14  |                          #   o |
+      Differs from a good board. 3 candidates are left.
+
+      [probe U6 D5, on your board]
+      Pulsing.
+      Same as a good board. 1 candidate is left.
+
+      [probe U7 D5, on your board]
+      Steady low.
+      Differs from a good board. 1 candidate is left.
+
+      Right! The fault: data bit D5 is stuck low in U7, the tone latch.
+      Now swap the part.
+
+      {mended_picture()}
+      You fit a new tone latch at U7, and the board passes every test.
+      The fault: data bit D5 is stuck low in U7, the tone latch.
+      1 test, 2 probes, 0 hints, 0 wrong answers, 0 wasted parts.
+      A master's repair: you read the fault from its symptoms alone.
+      """,
+    "--probe lamp",
+  )
+}
+
+test "the lamp probe alone can find a stuck bit" with scenarios {
+  commands = ["probe U3 D1", "probe U2 D1", "suspects", "give up"]
+  check_job(
+    11,
+    commands,
+    """
+      [probe U3 D1, on your board]
+      Steady high.
+      Differs from a good board. 3 candidates are left.
+
+      [probe U2 D1, on your board]
+      Pulsing.
+      Same as a good board. 1 candidate is left.
+
+      1 candidate is left.
+        U3 tile latch    U3 D1 high
+
+      The fault: data bit D1 is stuck high in U3, the tile latch.
+      """,
+    "--probe lamp",
+  )
+}
+
+test "`good` and `try` use the lamp probe too" with scenarios {
+  commands = [
+    "good probe U1 A7",
+    "good probe U6 D0",
+    "try U4 D2 low on probe U5 D2",
+    "try U4 D2 low on probe U1 D2",
+    "try U1 D7 high on probe U7 D7",
+    "probe U6 A5",
+    "timers",
+    "quit",
+  ]
+  check_job(
+    12,
+    commands,
+    """
+      [probe U1 A7, on a good board]
+      Pulsing.
+
+      [probe U6 D0, on a good board]
+      Pulsing.
+
+      [probe U5 D2, on a board with U4 D2 low]
+      Steady low.
+
+      [probe U1 D2, on a board with U4 D2 low]
+      Pulsing.
+
+      [probe U7 D7, on a board with U1 D7 high]
+      Steady high.
+
+      Name a part from U1 to U7 and one of its lines, as in `probe U3 A5`.
+
+      [timers, on your board]
+        timer      ticks a second   rated
+        U8 frame               32      32
+        U8 blink                2       2
+        U9 pitch             8000    8000
+        U9 fade                64      64
+        U9 tempo                8       8
+      Same as a good board. 272 candidates are left.
+
+      The board is still broken. Run with --job 12 to start on it again.
+      """,
+    "--probe lamp",
+  )
+}
+
+test "five lamp probes are hunting" with scenarios {
+  commands = [
+    "sound tune", "hint", "probe U6 D4", "probe U6 D4", "probe U7 D4", "probe U1 D4", "probe U6 D4",
+    "answer U6 D4 high", "swap U6",
+  ]
+  check_job(
+    32,
+    commands,
+    """
+      [sound tune, on your board]
+                written           heard          pitch (o written, # heard)
+        beat    Hz  loud     Hz  loud  fades to
+           0   440   240    440   240        96  |      #                         |
+           1   520   143    648   159        65  |        o #                     |
+           2   656   143    656   159        65  |          #                     |
+           3   880   143   1008   159        65  |             o #                |
+           4   832   240    960   240        96  |             o #                |
+           5   656   143    656   159        65  |          #                     |
+           6   496   143    496   159        65  |       #                        |
+           7   832   143    960   159        65  |             o #                |
+           8  1048   240   1176   240        96  |                o #             |
+           9   656   143    656   159        65  |          #                     |
+          10   520   143    648   159        65  |        o #                     |
+          11  1048   143   1176   159        65  |                o #             |
+          12   984   240    984   240        96  |               #                |
+          13   784   143    912   159        65  |            o #                 |
+          14   656   143    656   159        65  |          #                     |
+          15   880   143   1008   159        65  |             o #                |
+      Differs from a good board. 3 candidates are left.
+
+      Try `memory tiles zeros`. The 3 candidates give 2 different readings,
+      so it will leave at most 2.
+
+      [probe U6 D4, on your board]
+      Steady high.
+      Differs from a good board. 2 candidates are left.
+
+      [probe U6 D4, on your board]
+      Steady high.
+      Differs from a good board. 2 candidates are left.
+
+      [probe U7 D4, on your board]
+      Steady high.
+      Differs from a good board. 2 candidates are left.
+
+      [probe U1 D4, on your board]
+      Pulsing.
+      Same as a good board. 1 candidate is left.
+
+      [probe U6 D4, on your board]
+      Steady high.
+      Differs from a good board. 1 candidate is left.
+
+      Right! The fault: data bit D4 is stuck high in U6, the tone RAM.
+      Now swap the part.
+
+      {mended_picture()}
+      You fit a new tone RAM at U6, and the board passes every test.
+      The fault: data bit D4 is stuck high in U6, the tone RAM.
+      1 test, 5 probes, 1 hint, 0 wrong answers, 0 wasted parts.
+      Mended by hunting. Read the symptoms first, and probe only to confirm.
+      """,
+    "--probe lamp",
+  )
+}
+
+test "the counter probe can be asked for by name" with scenarios {
+  commands = ["probe U7 D2", "probe U6 D2", "good probe U7 D2", "quit"]
+  check_job(
+    20,
+    commands,
+    """
+      [probe U7 D2, on your board]
+      Steady low: high for 0 of 32 accesses.
+      Differs from a good board. 3 candidates are left.
+
+      [probe U6 D2, on your board]
+      Pulsing: high for 16 of 32 accesses.
+      Same as a good board. 1 candidate is left.
+
+      [probe U7 D2, on a good board]
+      Pulsing: high for 16 of 32 accesses.
+
+      The board is still broken. Run with --job 20 to start on it again.
+      """,
+    "--probe counter",
+  )
 }
