@@ -54,3 +54,9 @@ USING THE PROBE
     reads a quarter is at fault. Lines that are joined in U1 read so only at U1.
   - A data bit that pulses, but not for half, isn't stuck. Joined address lines
     are mixing up the cells, so probe those next.
+  Those counts come from the counter probe. The lamp probe (`--probe lamp`)
+  watches the same traffic but has no counter. It shows just `Steady low.` if
+  the line is never high, `Steady high.` if it always is, or else `Pulsing.`
+  - A stuck bit reads steady at the same pins, so trace it in the same way.
+  - Joined lines pulse like good ones, and so do the data bits that they mix up.
+    Find them from the patterns, the test cards and the sound instead.

@@ -187,6 +187,13 @@ test "the manual explains the probe, and doesn't offer two right answers" {
   expect not manual.contains("either answer")
 }
 
+test "the manual's section on the probe says what the lamp probe shows" {
+  (_, some(section)) = manual.cut_text("USING THE PROBE") else panic("no such section")
+  for words in ["--probe lamp", "`Steady low.`", "`Steady high.`", "`Pulsing.`"] {
+    expect section.contains(words)
+  }
+}
+
 test "the longer replies fit a terminal of 80 columns" {
   var session = session_with("U7 D0 low")
   for line in [
