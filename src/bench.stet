@@ -32,6 +32,12 @@ pub table tests_with(kind: Probe) -> [Test] {
   :lamp    => lamp_tests
 }
 
+pub proof fn tests_use_only_their_own_probe(kind: Probe) {
+  claim every test in tests_with(kind) {
+    if test is :probe(used, _) { used == kind }
+  }
+}
+
 fn list_tests(kind: Probe) -> List<Test> {
   var tests = List<Test>()
   for memory in readable {

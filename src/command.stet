@@ -59,8 +59,17 @@ pub const help = """
 
   """
 
-// A `probe` command is for the kind of probe that the learner holds.
+pub spec fn Command.test(self) -> Test? {
+  match self {
+    :run(test) | :run_good(test) | :run_with(_, test) => test
+    else => none
+  }
+}
+
 pub fn parse(line: Str, kind: Probe) -> Command {
+  // No command reaches for another probe than the one that the learner holds.
+  claim if succeeds and result.test() is some(:probe(used, _)) { used == kind }
+
   lowered = line.lower_ascii()
   words = lowered.words().list()
   match words[..] {
@@ -84,6 +93,9 @@ pub fn parse(line: Str, kind: Probe) -> Command {
 }
 
 fn parse_test(words: [Str], kind: Probe) -> Test {
+  claim if succeeds and result is :probe(used, _) { used == kind }
+
+  proof bench.tests_use_only_their_own_probe(kind)
   wanted = words.join(" ")
   mistake: Mistake = if words is ["probe", ..] { :unknown_pin } else { :unknown_test }
   tests_with(kind).first_where(test => test.command().equals_no_case_ascii(wanted))

@@ -71,6 +71,18 @@ pub fn Session.respond(edit self, line: Str) -> Reply {
   @obey(wanted)
 }
 
+// Whatever is typed, on whichever board, the lamp probe's reading is one of three lines.
+// `Session.obey` claims that this is the text that a reply shows.
+pub proof fn the_lamp_probe_shows_no_count(line: Str, board: Board, style: Style) {
+  claim if command.parse(line, :lamp) returns wanted {
+    if wanted.test() is some(test) and test is :probe(_, _) {
+      if display.show(bench.run(board, test), style) returns shown {
+        shown == "Steady low.\n" or shown == "Steady high.\n" or shown == "Pulsing.\n"
+      }
+    }
+  }
+}
+
 // This is for claims, which can't call a method that edits.
 fn obeyed(session: Session, wanted: Command) -> (Session, Reply) {
   var after = copy session
