@@ -10,9 +10,14 @@ a logic probe, name the fault, and swap the part.
     stet build
     tmp/main                     # a random job
     tmp/main --job 12            # the same number always has the same fault
+    tmp/main --probe lamp        # a probe with only lamps; the default is counter
     tmp/main --sound board.wav   # also save the latest sound test, to play in any player
 
 Pictures take 256 colors on a terminal. In a pipe, or with `--style plain`, they're plain text.
+
+The counter probe tells in how many accesses a pin was high. The lamp probe says only `Steady low.`,
+`Steady high.` or `Pulsing.`, so it finds stuck bits, but joined lines pulse like good ones.
+Candidates and hints go by what your probe shows.
 
 | At the prompt | |
 |-|-|
@@ -20,7 +25,7 @@ Pictures take 256 colors on a terminal. In a pipe, or with `--style plain`, they
 | `sound tune`, `sound scale` | measure each note's pitch and loudness |
 | `memory tiles address` | write a pattern (`zeros`, `ones`, `checker`, `address`) to `tiles` or `sprites`, and read it back |
 | `timers` | count each timer's ticks |
-| `probe U3 A5` | count how often one pin is high: D0 to D7 or A0 to A7 on U1 to U7 (U6 and U7 stop at A4) |
+| `probe U3 A5` | see whether one pin is steady or pulsing: D0 to D7 or A0 to A7 on U1 to U7 (U6 and U7 stop at A4) |
 | `good frame game`, `try U2 D3 high on frame game` | run a test on a good board, or on one with a fault that you name |
 | `answer U2 D3 high`, `answer U5 A1 A4`, `answer U9 tempo` | name the fault |
 | `swap U2` | fit a new part; the right one ends the job |
@@ -37,7 +42,8 @@ A fault is only a mask on the traffic through one part (src/board.stet), so the 
 runs all 16 tests and 106 probes on all 277 boards, takes about 0.15 seconds.
 
 ## What's proved
-A probe counts as a test here, except on the scorecard.
+A probe counts as a test here, except on the scorecard. All of this holds with either probe, and a
+job's tests are those that its own probe can make.
 
 **The job** (src/job.stet, src/session.stet)
 - The real fault never changes, and is always among the candidates.
@@ -73,7 +79,10 @@ A probe counts as a test here, except on the scorecard.
   unit makes each sample from the fetched notes and the timers' ticks. That a write or a fetch passes
   through the right parts is only tested.
 
-**The probe** (src/probe.stet, src/bench.stet)
+**The probe** (src/probe.stet, src/bench.stet, src/session.stet)
+- A job has the probe that `--probe` chose, and every command uses that one, even `good` and `try`.
+  The lamp probe's reading is always one of its three lines, with no count. Which lamp is lit is only
+  tested.
 - A faulty line reads as good until its signal reaches the faulty part: at U1 for a fault in any other
   part, at a RAM for a stuck bit in its latch, and at a latch for joined lines in its RAM. What a pin
   reads from the faulty part on, and on a good board, is only tested.
@@ -84,7 +93,7 @@ A probe counts as a test here, except on the scorecard.
   is read after the job ends.
 
 ## What's only tested
-For all 277 faults:
+For all 277 faults, and with either probe:
 - Memory traffic matches a wire by wire model. So does every pattern's and every probe's reading, and
   every picture and sound that a stuck bit or joined lines give.
 - Some test shows the fault, and no other fault gives all the same readings. Following the hints from
@@ -94,9 +103,9 @@ For all 277 faults:
   never print the same.
 - A recording tells no more faults apart than the meter's reading does.
 
-On examples: the lists of faults and tests, understanding what's typed, what the game and the test
-cards hold, the meter, the list of suspects, the advice after a wrong answer, the wording of a
-fault, and the WAV file. The first hint's speed is only measured by hand.
+On examples: reading the options, the lists of faults and tests, understanding what's typed, what
+the game and the test cards hold, the meter, the list of suspects, the advice after a wrong answer,
+the wording of a fault, and the WAV file. The first hint's speed is only measured by hand.
 
 The proofs are about calls that return, and nothing is proved about panics. Indexes and sums that
 the compiler can't prove safe are checked at run time, as is the rule that the planted fault is one
