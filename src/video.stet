@@ -62,8 +62,6 @@ fn draw_tile(board: Board, cell: Int, edit pixels: [u8]) {
   corner = cell / columns * tile_height * width + cell % columns * tile_width
 
   for y in 0..tile_height {
-    invariant has_tiles_before(board, pixels, cell, y, 0)
-
     var row =
       character_rom[glyph_start + if code & upside_down == 0 { y } else { tile_height - 1 - y }]
     if code & inverse != 0 { row = ~row }
