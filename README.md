@@ -43,22 +43,23 @@ runs all 16 tests and 106 probes on all 277 boards, takes about 0.15 seconds.
 
 ## What's proved
 A probe counts as a test here, except on the scorecard. All of this holds with either probe, and a
-job's tests are those that its own probe can make.
+job's tests are those that its own probe can make. The proofs start once an option or a command has
+been understood: reading what you type is only tested.
 
 **The job** (src/job.stet, src/session.stet)
 - The real fault never changes, and is always among the candidates.
 - Each test is given the board that has the planted fault, and you get that test's reading and sound.
   "Same as a good board" is printed exactly when a good board gives that reading. What a test does
   with the board, and drawing the reading, are only tested.
-- An answer is right exactly when no test tells it from the real fault. If it leaves one candidate,
-  the reply names the real fault. That it always leaves just one is only tested.
+- An answer is right exactly when no test tells it from the real fault. If a right answer leaves one
+  candidate, the reply names the real fault. That it always leaves just one is only tested.
 - A swap mends the board, and ends the job, exactly when it's of the faulty part. That rests on some
   test showing the fault, which is checked as each job starts.
 - A test, an answer or a swap leaves exactly the candidates that would have had the same outcome,
   and nothing else rules one out. The printed count is the number that's left.
 - The scorecard keeps a true count of tests, probes, hints and wrong answers, and records a guess just
-  when more than one candidate was left before the first right answer. Printing it, choosing its
-  verdict and judging which parts were wasted are only tested.
+  when more than one candidate was left before the first right answer. `suspects` counts as a hint.
+  Printing the scorecard, choosing its verdict and judging which parts were wasted are only tested.
 
 **Hints** (src/advice.stet)
 - A suggested test rules out a candidate whichever fault is real, and there's no suggestion only
@@ -68,10 +69,11 @@ job's tests are those that its own probe can make.
   leave.
 
 **The secret** (src/secrecy.stet)
-- Take two jobs that differ only in their fault. For as long as they get the same readings, verdicts
-  and results of swaps, every reply has the same text. `give up` and the swap that mends the board
-  are meant to name the fault. The proof leaves out how long a reply takes, and the recording of
-  your board's sound. The job's number fixes the fault, so a second run can look it up.
+- Replies give away no more than your readings, answers and swaps have shown: with any other
+  candidate as the fault, they'd have had the same text. The exceptions are `give up` and the swap
+  that mends the board, which name the fault.
+- That leaves out how long a reply takes, and the recording of your board's sound. And the job's
+  number fixes the fault, so a second run can look it up.
 
 **The board** (src/board.stet, src/pixels.stet, src/tone.stet)
 - A fault changes the lines or the timer that it names as it should, and no other line of any part.
@@ -83,14 +85,16 @@ job's tests are those that its own probe can make.
 - A job has the probe that `--probe` chose, and every command uses that one, even `good` and `try`.
   The lamp probe's reading is always one of its three lines, with no count. Which lamp is lit is only
   tested.
-- A faulty line reads as good until its signal reaches the faulty part: at U1 for a fault in any other
-  part, at a RAM for a stuck bit in its latch, and at a latch for joined lines in its RAM. What a pin
-  reads from the faulty part on, and on a good board, is only tested.
+- A faulty line reads as good until its signal reaches the faulty part. So U1's pins read as good when
+  the fault is elsewhere, a RAM's data pins do when its latch has a stuck bit, and a latch's address
+  pins do when its RAM has joined lines. What any other pin reads, and what a good pin reads, are only
+  tested.
 
 **The command** (src/main.stet)
 - During a job, standard output gets each reply unchanged, and besides them only the greeting, the
-  prompt, the farewell and blank lines. Nothing is saved but the latest reply's sound, and no command
-  is read after the job ends.
+  prompt, the farewell and blank lines. No command is read after the job ends.
+- Nothing is saved but the latest reply's sound. That `--sound` does save it, as a WAV file, is
+  only tested.
 
 ## What's only tested
 For all 277 faults, and with either probe:
@@ -103,9 +107,9 @@ For all 277 faults, and with either probe:
   never print the same.
 - A recording tells no more faults apart than the meter's reading does.
 
-On examples: reading the options, the lists of faults and tests, understanding what's typed, what
-the game and the test cards hold, the meter, the list of suspects, the advice after a wrong answer,
-the wording of a fault, and the WAV file. The first hint's speed is only measured by hand.
+On examples: the lists of faults and tests, what the game and the test cards hold, the meter, the
+list of suspects, the advice after a wrong answer, and the wording of a fault. The first hint's speed
+is only measured by hand.
 
 The proofs are about calls that return, and nothing is proved about panics. Indexes and sums that
 the compiler can't prove safe are checked at run time, as is the rule that the planted fault is one
