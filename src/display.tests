@@ -88,6 +88,45 @@ test "no two colors are drawn alike" {
   expect Set.of(Color.all.map(color => copy color.symbol)).size == 16
 }
 
+// Of the standard 256 colors, 16 to 231 are a cube with six levels a side, and the rest are grays.
+fn red_green_blue(code: Int) -> (Int, Int, Int) {
+  require 16 <= code < 256  // Each terminal has its own idea of the first 16.
+
+  if code >= 232 {
+    gray = 8 + 10 * (code - 232)
+    return (gray, gray, gray)
+  }
+
+  levels = [0, 95, 135, 175, 215, 255]
+  place = code - 16
+  (levels[place / 36], levels[place / 6 % 6], levels[place % 6])
+}
+
+// The next three are WCAG's formula.
+fn linear(level: Int) -> F64 {
+  share = F64(level) / 255.0
+  if share <= 0.04045 { share / 12.92 } else { ((share + 0.055) / 1.055).pow(2.4) }
+}
+
+fn luminance(code: Int) -> F64 {
+  (red, green, blue) = red_green_blue(code)
+  0.2126 * linear(red) + 0.7152 * linear(green) + 0.0722 * linear(blue)
+}
+
+fn contrast(lighter: Int, darker: Int) -> F64 {
+  (luminance(lighter) + 0.05) / (luminance(darker) + 0.05)
+}
+
+test "the formula for contrast gives the known ratios against black" {
+  (code, ratio) = each((16, "1.00"), (17, "1.17"), (196, "5.25"), (244, "5.32"), (231, "21.00"))
+  expect contrast(code, 16).to_fixed(2) == ratio
+}
+
+test "every other color has a contrast of at least 1.5 to 1 against black" {
+  color = each(Color.all.filter(color => color != :black))
+  expect contrast(color.terminal_code, Color.black.terminal_code) >= 1.5
+}
+
 // These read the screen back, as a learner would.
 fn number(word: Str, radix: Int = 10) -> Int { word.parse_digits(radix) else panic("not a number") }
 
