@@ -22,6 +22,7 @@ The rules hold with either probe, and a job's tests are those that its own probe
    job, that's within three tests or probes. From the middle of one, it may take more.
 10. With the lamp probe, no probe's reading shows a count.
 11. `--probe counter` gives the same replies as no `--probe` at all.
+12. In color, every other color has a contrast of at least 1.5 to 1 against black.
 
 ## Other rules
 - A job picks its faulty part first, and then one of that part's faults, so timers come up often.

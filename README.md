@@ -14,6 +14,9 @@ a logic probe, name the fault, and swap the part.
     tmp/main --sound board.wav   # also save the latest sound test, to play in any player
 
 Pictures take 256 colors on a terminal. In a pipe, or with `--style plain`, they're plain text.
+In color, every other color has a contrast of at least 1.5 to 1 against black, by WCAG's formula on
+the standard 256 colors. No rule can suit every screen, so use `--style plain` if a difference is
+still hard to see.
 
 The counter probe tells in how many accesses a pin was high. The lamp probe says only `Steady low.`,
 `Steady high.` or `Pulsing.`, so it finds stuck bits, but joined lines pulse like good ones.
@@ -106,6 +109,8 @@ For all 277 faults, and with either probe:
 - Every reading can be read back from the screen, in color or plain text, so readings that differ
   never print the same.
 - A recording tells no more faults apart than the meter's reading does.
+
+For all 15 other colors: the contrast against black.
 
 On examples: the lists of faults and tests, what the game and the test cards hold, the meter, the
 list of suspects, the advice after a wrong answer, and the wording of a fault. The first hint's speed

@@ -16,10 +16,11 @@ pub const colors_start = 0x80
 pub const sprites_start = 0x80
 pub const sprite_count = 16
 
-// A color is shown as one of the terminal's 256 colors, or else as a character.
+// A color is shown as one of the terminal's 256 colors, or else as a character. Each needs a
+// contrast of at least 1.5 to 1 against black, or a dim screen could hide it.
 pub table Color | terminal_code: Int | symbol: Str {
   black         | 16                 | " "
-  navy          | 17                 | "."
+  navy          | 19                 | "."
   plum          | 53                 | ":"
   forest        | 22                 | ","
   brown         | 130                | "="
