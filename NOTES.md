@@ -23,6 +23,8 @@ The rules hold with either probe, and a job's tests are those that its own probe
 10. With the lamp probe, no probe's reading shows a count.
 11. `--probe counter` gives the same replies as no `--probe` at all.
 12. In color, every other color has a contrast of at least 1.5 to 1 against black.
+13. What the manual says of a stuck bit in a sound test is true of every note, for every stuck bit in
+    U1, U6 and U7.
 
 ## Other rules
 - A job picks its faulty part first, and then one of that part's faults, so timers come up often.

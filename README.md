@@ -110,7 +110,9 @@ For all 277 faults, and with either probe:
   never print the same.
 - A recording tells no more faults apart than the meter's reading does.
 
-For all 15 other colors: the contrast against black.
+For every stuck bit in U1, U6 and U7: each note's pitch and `loud` are as the manual says.
+
+For every color but black: the contrast against black.
 
 On examples: the lists of faults and tests, what the game and the test cards hold, the meter, the
 list of suspects, the advice after a wrong answer, and the wording of a fault. The first hint's speed

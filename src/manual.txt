@@ -34,6 +34,9 @@ READING THE SYMPTOMS
   Then find the lines.
   - A stuck bit makes every wrong value off by the same power of two. `zeros`
     shows one that's stuck high, and `ones` one that's stuck low.
+  - In a sound test, that holds for `loud`, and for pitch in steps of 8 Hz. But
+    a note that's heard below 40 Hz fades before its first pulse, so its `loud`
+    reads too low. Go by the other notes.
   - Joined lines make things repeat. If either is low then both are, so three
     addresses reach one cell. In the `address` pattern, address 00 reads back
     as the higher line's worth, and the next address with that value is the
