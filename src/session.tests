@@ -227,6 +227,19 @@ test "what the manual says of a stuck bit is true of every note" {
   }
 }
 
+// This leaves out the manual, which describes both probes.
+test "a count is promised just when the probe gives one" {
+  var session = session_with("U3 A3 A5", each(Probe.all))
+  reading = session.say("good probe U3 A5")
+  gives_count = reading.lines()[1].bytes.any(byte => byte.is_digit())
+
+  var guidance = session.greeting()
+  for line in [each("help", "?"), "hint", "suspects"] { guidance.add(session.say(line)) }
+  for mistake in command.Mistake.all { guidance.add("{mistake.advice}\n") }
+  promises = guidance.lines().filter(line => line.contains("probe") and line.contains("count"))
+  expect promises.is_empty() != gives_count
+}
+
 test "the longer replies fit a terminal of 80 columns" {
   var session = session_with("U7 D0 low")
   for line in [
