@@ -1,9 +1,7 @@
 # Notes
 
 ## Open questions
-- **Should `help` describe the lamp probe?** Its line on `probe` says "count how often one pin is
-  high" with either probe. The ticket names `--help`, README.md and the manual, but not `help`, so it
-  was left as it is.
+None.
 
 ## Rules that must always hold
 Each probe is a test, in these rules and the others, except on the scorecard. A swap isn't a test.
@@ -43,6 +41,7 @@ The rules hold with either probe, and a job's tests are those that its own probe
   doesn't, on your board or under `good` and `try`.
 - With the lamp probe, all pulsing lines read alike. So one is `Same as a good board` however often
   it's high, and candidates, hints and the advice after a wrong answer go by the lamps alone.
+- `help` describes the probe that the job has, and the manual describes both.
 - The two probes have the same pins and traffic, and count alike on the scorecard. A job's number
   gives the same fault with either.
 - Anything after `probe` but a part and then one of its lines gets advice on probes, and costs

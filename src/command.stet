@@ -25,39 +25,46 @@ pub table Mistake | advice: Str {
   incomplete_try  | "Name a fault and a test, as in `try U2 D3 high on memory tiles zeros`."
 }
 
-pub const help = """
-  Tests
-    frame game          look at the game's opening picture
-    frame later         the same, half a second later
-    frame columns       a test card with each tile's column number
-    frame rows          a test card with each tile's row number
-    frame sprites       a test card with all 16 sprites, numbered
-    sound tune          measure each note of the game's jingle
-    sound scale         measure 16 notes that rise in even steps
-    memory RAM PATTERN  write a pattern to a RAM and read it back
-                        RAM is tiles or sprites
-                        PATTERN is zeros, ones, checker or address
-    timers              count each timer's ticks
-    probe PART LINE     count how often one pin is high, as in probe U3 A5
-                        PART is U1 to U7
-                        LINE is D0 to D7 or A0 to A7 (A0 to A4 on U6 and U7)
-  Repair
-    answer FAULT        name the fault, and hear whether you're right
-    swap PART           fit a new part (U1 to U9); the right one ends the job
-  For comparison
-    good TEST           run a test on a good board
-    try FAULT on TEST   run it on a board with a fault that you name
-  When you're stuck
-    manual              read how the board works, and what its symptoms mean
-    hint                suggest the most revealing next test
-    suspects            list the faults that fit your readings
-  Other
-    give up             be told the fault
-    quit                leave without being told
-  A FAULT is a stuck data bit (U2 D3 high), two joined address lines (U5 A1 A4)
-  or a stopped timer (U9 tempo).
+table purpose_of(kind: Probe) -> Str {
+  :counter => "count how often one pin is high"
+  :lamp    => "see if one pin is low, high or pulsing"
+}
 
+pub fn help(kind: Probe) -> Text {
   """
+    Tests
+      frame game          look at the game's opening picture
+      frame later         the same, half a second later
+      frame columns       a test card with each tile's column number
+      frame rows          a test card with each tile's row number
+      frame sprites       a test card with all 16 sprites, numbered
+      sound tune          measure each note of the game's jingle
+      sound scale         measure 16 notes that rise in even steps
+      memory RAM PATTERN  write a pattern to a RAM and read it back
+                          RAM is tiles or sprites
+                          PATTERN is zeros, ones, checker or address
+      timers              count each timer's ticks
+      probe PART LINE     {purpose_of(kind)}, as in probe U3 A5
+                          PART is U1 to U7
+                          LINE is D0 to D7 or A0 to A7 (A0 to A4 on U6 and U7)
+    Repair
+      answer FAULT        name the fault, and hear whether you're right
+      swap PART           fit a new part (U1 to U9); the right one ends the job
+    For comparison
+      good TEST           run a test on a good board
+      try FAULT on TEST   run it on a board with a fault that you name
+    When you're stuck
+      manual              read how the board works, and what its symptoms mean
+      hint                suggest the most revealing next test
+      suspects            list the faults that fit your readings
+    Other
+      give up             be told the fault
+      quit                leave without being told
+    A FAULT is a stuck data bit (U2 D3 high), two joined address lines (U5 A1 A4)
+    or a stopped timer (U9 tempo).
+
+    """
+}
 
 pub spec fn Command.test(self) -> Test? {
   match self {

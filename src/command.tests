@@ -8,11 +8,11 @@ test "every test can be run by its command, and the help names its words" {
     expect parse("try U8 frame on {test.command()}", kind)
       == :run_with(fault_named("U8 frame"), test)
     if test is not :probe(_, _) {
-      expect test.command().words().all(word => help.contains(word))
+      expect test.command().words().all(word => help(kind).contains(word))
     }
   }
 
-  expect help.contains("probe PART LINE")
+  expect help(kind).contains("probe PART LINE")
 }
 
 test "each other command means what it says" {

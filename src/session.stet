@@ -217,7 +217,7 @@ fn Session.obey(edit self, wanted: Command) -> Reply {
     :hint => @hint()
     :suspects => @suspects()
     :manual => Reply { text: manual }
-    :help => Reply { text: command.help }
+    :help => Reply { text: command.help(@job.probe) }
     :give_up => Reply { text: explain(@job.give_up(), @job.probe), is_last: true }
     :quit => Reply { text: @farewell(), is_last: true }
   }

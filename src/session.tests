@@ -241,7 +241,7 @@ test "a count is promised just when the probe gives one" {
 }
 
 test "the longer replies fit a terminal of 80 columns" {
-  var session = session_with("U7 D0 low")
+  var session = session_with("U7 D0 low", each(Probe.all))
   for line in [
     "help", "manual", "hint", "suspects", "sound tune", "sound scale", "hint", "swap U7",
   ] {
