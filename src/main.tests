@@ -105,8 +105,8 @@ fn check_job(number: Int, commands: [Str], replies: Str, options: Str = "") {
   })
 }
 
-fn mended_picture() -> Text {
-  display.show(bench.run(Board.good(), :frame(:game)), :plain).trim_end()
+fn mended_picture(style: Style = :plain) -> Text {
+  display.show(bench.run(Board.good(), :frame(:game)), style).trim_end()
 }
 
 test "a probe of U6 clears it, and four probes aren't hunting" with scenarios {
@@ -958,5 +958,50 @@ test "`help` describes the probe that you hold" with scenarios {
       The board is still broken. Run with --job 12 to start on it again.
       """,
     options,
+  )
+}
+
+test "new tone timers mend a board that new video timers didn't" with scenarios {
+  check_job(10, ["swap U8", "swap U7", "swap U8", "swap U9"], """
+    You fit new video timers at U8, but the board still fails. 275 candidates are left.
+
+    You fit a new tone latch at U7, but the board still fails. 249 candidates are left.
+
+    U8 is already new.
+
+    {mended_picture()}
+    You fit new tone timers at U9, and the board passes every test.
+    The fault: the fade timer has stopped in U9, the tone timers.
+    0 tests, 0 probes, 0 hints, 0 wrong answers, 2 wasted parts.
+    Mended, but the shop paid for good parts. Read the symptoms before you swap.
+    """)
+}
+
+test "new video timers mend a board that new tone timers didn't" with scenarios {
+  check_job(
+    8,
+    ["swap U9", "timers", "answer U8 blink", "swap U8"],
+    """
+      You fit new tone timers at U9, but the board still fails. 274 candidates are left.
+
+      [timers, on your board]
+        timer      ticks a second   rated
+        U8 frame               32      32
+        U8 blink                0       2
+        U9 pitch             8000    8000
+        U9 fade                64      64
+        U9 tempo                8       8
+      Differs from a good board. 1 candidate is left.
+
+      Right! The fault: the blink timer has stopped in U8, the video timers.
+      Now swap the part.
+
+      {mended_picture(:color)}
+      You fit new video timers at U8, and the board passes every test.
+      The fault: the blink timer has stopped in U8, the video timers.
+      1 test, 0 probes, 0 hints, 0 wrong answers, 1 wasted part.
+      Mended, but the shop paid for good parts. Read the symptoms before you swap.
+      """,
+    "--style color",
   )
 }
