@@ -142,6 +142,16 @@ test "the right swap ends the job, with the mended board's picture and the score
   ]
 }
 
+test "a swap says `a new` just when the part's name is singular, whether or not it mends" {
+  (part, mends) = (each(Part.all), each(true, false))
+  fault = catalog.first_where(fault => (fault.part == part) == mends) else panic("no such fault")
+  var session = session_with(fault.code())
+  article = if part.title.ends_with("s") { "" } else { "a " }
+  outcome = if mends { "and the board passes every test" } else { "but the board still fails" }
+  expect session.say("swap {part.label}")
+    .contains("You fit {article}new {part.title} at {part.label}, {outcome}.")
+}
+
 // Types these lines and swaps the faulty part, and returns the scorecard's two lines.
 fn scorecard_after(code: Str, lines: [Str]) -> List<Text> {
   var session = session_with(code)
