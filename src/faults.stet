@@ -1,16 +1,16 @@
 // The board's parts, and everything that can go wrong with them.
 
 // A part with address lines has eight data lines too. The others are timer chips.
-pub table Part | label: Str | title: Str     | address_lines: Int {
-  bus_buffer   | "U1"       | "bus buffer"   | 8
-  tile_ram     | "U2"       | "tile RAM"     | 8
-  tile_latch   | "U3"       | "tile latch"   | 8
-  sprite_ram   | "U4"       | "sprite RAM"   | 8
-  sprite_latch | "U5"       | "sprite latch" | 8
-  tone_ram     | "U6"       | "tone RAM"     | 5
-  tone_latch   | "U7"       | "tone latch"   | 5
-  video_timers | "U8"       | "video timers" | 0
-  tone_timers  | "U9"       | "tone timers"  | 0
+pub table Part | label: Str | title: Str     | address_lines: Int | is_plural: Bool {
+  bus_buffer   | "U1"       | "bus buffer"   | 8                  | false
+  tile_ram     | "U2"       | "tile RAM"     | 8                  | false
+  tile_latch   | "U3"       | "tile latch"   | 8                  | false
+  sprite_ram   | "U4"       | "sprite RAM"   | 8                  | false
+  sprite_latch | "U5"       | "sprite latch" | 8                  | false
+  tone_ram     | "U6"       | "tone RAM"     | 5                  | false
+  tone_latch   | "U7"       | "tone latch"   | 5                  | false
+  video_timers | "U8"       | "video timers" | 0                  | true
+  tone_timers  | "U9"       | "tone timers"  | 0                  | true
 }
 
 // Each timer divides the clock by its period, and ticks on one output line of its chip.

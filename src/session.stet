@@ -292,7 +292,8 @@ fn diagnosis(candidates: [Fault], kind: Probe) -> Text {
 
 fn Session.swap(edit self, part: Part) -> Reply {
   if @card.needless_swaps.has(part) { return Reply { text: "{part.label} is already new.\n" } }
-  fitted = "You fit a new {part.title} at {part.label}"
+  article = if part.is_plural { "" } else { "a " }
+  fitted = "You fit {article}new {part.title} at {part.label}"
   repair = @job.swap(part) else {
     @card.needless_swaps.push(part)
     return Reply {
