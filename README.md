@@ -110,9 +110,12 @@ For all 277 faults, and with either probe:
   never print the same.
 - A recording tells no more faults apart than the meter's reading does.
 
-For every stuck bit in U1, U6 and U7: each note's pitch and `loud` are as the manual says.
-
-For every color but black: the contrast against black.
+In every case:
+- With a stuck bit in U1, U6 or U7, each note's pitch and `loud` are as the manual says.
+- Every other color has a contrast of at least 1.5 to 1 against black. Contrast between those colors
+  isn't tested.
+- `help` promises a count just when the probe gives one, and a swap says "a new" just when the part's
+  name is singular.
 
 On examples: the lists of faults and tests, what the game and the test cards hold, the meter, the
 list of suspects, the advice after a wrong answer, and the wording of a fault. The first hint's speed

@@ -19,7 +19,7 @@
 
 ### Known gaps, for the owner to decide
 - With `--probe lamp`, `help` still says that `probe` will "count how often one pin is high", so an
-  apprentice is promised a count that never comes. This is the open question in NOTES.md.
+  apprentice is promised a count that never comes. This has since been mended.
 
 The owner has already accepted these two, and they're still so:
 - `--sound` replaces any file without asking. Given a link to a text file, it replaced that file.
@@ -45,7 +45,8 @@ The owner has already accepted these two, and they're still so:
   key, and 30 pictures at once on a terminal that's set not to block.
 
 ### Known gaps, for the owner to decide
-These are besides those above. In both, the reading is the faulty board's true one.
+These are besides those above. In both, the reading is the faulty board's true one. Both have since
+been mended.
 - The manual says that a stuck bit "makes every wrong value off by the same power of two", but the
   meter's loudness can break that rule. In job 66 (U6 D6 low), `sound tune` hears beats 1 and 10 at
   loudness 86 where 143 was written, though D6 is already low in 143. Those notes drop to 8 Hz, and
