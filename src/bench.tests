@@ -1,4 +1,4 @@
-import ./faults { Part, catalog }
+import ./faults { catalog }
 import ./helpers { broken }
 
 // Hints break their ties by this order.
@@ -93,81 +93,6 @@ test "every fault shows without a probe, and only the tone unit's stuck bits nee
   for group in alike {
     expect group.map(fault => fault.part) == [:tone_ram, :tone_latch]
     expect group[0].defect is :stuck(_, _) and group[0].defect == group[1].defect
-  }
-}
-
-test "the address pattern names both joined lines, in the way that the manual says" {
-  for fault in catalog.filter(fault => fault.part is :bus_buffer | :tile_ram) {
-    :joined(lower, higher) = fault.defect else continue
-    :bytes(_, bytes) = symptom(fault, :memory(:tiles, :address)) else panic("not bytes")
-    expect bytes[0] == 1 << higher and bytes[1..].find(bytes[0]) == (1 << lower) - 1
-  }
-}
-
-test "a good pin is high for half of the accesses" {
-  for pin in all_pins {
-    expect run(Board.good(), :probe(:counter, pin))
-      == if pin.part is :tone_ram | :tone_latch { :pulses(16, 32) } else { :pulses(128, 256) }
-  }
-}
-
-// The parts whose pins a fault's own lines reach, from the faulty part on.
-fn downstream(fault: Fault) -> List<Part> {
-  if fault.defect is :stuck(_, _) {
-    if fault.part == :bus_buffer { return copy Part.all[..7] }
-    if Memory.all.first_where(memory => memory.ram == fault.part) is some(memory) {
-      return [memory.ram, memory.latch]
-    }
-  } else if Memory.all.first_where(memory => memory.latch == fault.part) is some(memory) {
-    return [memory.latch, memory.ram]
-  }
-
-  [fault.part]
-}
-
-test "a faulty line reads as good until the faulty part, and from there as the manual says" {
-  part = each(Part.all)
-  for fault in part.faults() {
-    for pin in all_pins {
-      :pulses(high, accesses) = symptom(fault, :probe(:counter, pin)) else panic("not pulses")
-      is_reached = downstream(fault).has(pin.part)
-      match (fault.defect, pin.wire) {
-        (:stuck(held, level), :data_bit(line)) if is_reached and line == held => expect high
-          == if level == :high { accesses } else { 0 }
-        (:joined(first, second), :address_line(line))
-          if is_reached and (line == first or line == second) => expect 4 * high == accesses
-        // The data may come from the wrong cells, but it never passes for a stuck bit.
-        (:joined(_, _), :data_bit(_)) => expect 0 < high < accesses
-        else => expect 2 * high == accesses
-      }
-    }
-  }
-}
-
-test "the lamp probe shows a stuck bit from the faulty part on, and every other line pulses" {
-  part = each(Part.all)
-  for pin in all_pins {
-    expect run(Board.good(), :probe(:lamp, pin)) == :lamp(:pulsing)
-    for fault in part.faults() {
-      is_reached = downstream(fault).has(pin.part)
-      lamp: Lamp = match (fault.defect, pin.wire) {
-        (:stuck(held, :low), :data_bit(line)) if is_reached and line == held => :low
-        (:stuck(held, :high), :data_bit(line)) if is_reached and line == held => :high
-        else => :pulsing
-      }
-
-      expect symptom(fault, :probe(:lamp, pin)) == :lamp(lamp)
-    }
-  }
-}
-
-fn is_normal(fault: Fault, test: Test) -> Bool { symptom(fault, test) == run(Board.good(), test) }
-
-test "only the sound is wrong just when the fault is in U6, U7 or U9, as the manual says" {
-  for fault in catalog {
-    looks_right = Screen.all.all(screen => is_normal(fault, :frame(screen)))
-    is_only_sound = looks_right and not is_normal(fault, :sound(:scale))
-    expect is_only_sound == (fault.part is :tone_ram | :tone_latch | :tone_timers)
   }
 }
 

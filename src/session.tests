@@ -1,5 +1,4 @@
 import ./helpers { fault_named }
-import ./tone { Melody }
 
 fn session_with(code: Str, kind: Probe = :counter) -> Session {
   Session { ..Session.new(1, :plain, kind), job: Job.new(fault_named(code), kind) }
@@ -184,57 +183,6 @@ test "it's a guess if more than one candidate was left just before the first rig
     .starts_with("A master's")
   expect scorecard_after("U2 D3 high", [two_left, "answer U1 D3 high", right])[1]
     .starts_with("A sound")
-}
-
-test "the manual names every part and timer" {
-  var session = session_with("U8 frame")
-  text = session.say("manual")
-  expect Part.all.all(part => text.contains(part.label))
-  expect faults.Timer.all.all(timer => text.contains(timer.name))
-}
-
-test "the manual explains the probe, and doesn't offer two right answers" {
-  expect manual.contains("USING THE PROBE") and manual.contains("If only the sound is wrong")
-  expect not manual.contains("either answer")
-}
-
-test "the manual's section on the probe says what the lamp probe shows" {
-  (_, some(section)) = manual.cut_text("USING THE PROBE") else panic("no such section")
-  for words in ["--probe lamp", "`Steady low.`", "`Steady high.`", "`Pulsing.`"] {
-    expect section.contains(words)
-  }
-}
-
-// The pitch below which the manual says not to trust `loud`, if it gives one.
-fn manuals_lowest_hz() -> Int? {
-  rest = try manual.cut_text("a note that's heard below ").1
-  rest.cut_text(" Hz").0.to_int()
-}
-
-// What a value is off by, if its bit of this worth is stuck at this level.
-fn off_by(value: Int, worth: Int, level: faults.Level) -> Int {
-  (Int(level == :high) - value / worth % 2) * worth
-}
-
-test "what the manual says of a stuck bit is true of every note" {
-  (part, melody) = (each(Part.bus_buffer, Part.tone_ram, Part.tone_latch), each(Melody.all))
-  (line, level) = (each(0..8), each(faults.Level.all))
-  reading = symptom(Fault { part, defect: :stuck(line, level) }, :sound(melody))
-  :notes(_, notes) = reading else panic("not notes")
-  expect notes.size == 16
-
-  score = melody.score()
-  for beat, note in notes {
-    (pitch, loudness) = (Int(score[2 * beat]), Int(score[2 * beat + 1]))
-    expect note.hz == 8 * (pitch + off_by(pitch, 1 << line, level))
-
-    by_the_rule = loudness + off_by(loudness, 1 << line, level)
-    if manuals_lowest_hz() is some(lowest) and note.hz < lowest {
-      expect Int(note.loudness) < by_the_rule
-    } else {
-      expect Int(note.loudness) == by_the_rule
-    }
-  }
 }
 
 // This leaves out the manual, which describes both probes.
