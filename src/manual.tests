@@ -18,9 +18,13 @@ test "the manual names every part and timer" {
   expect faults.Timer.all.all(timer => text.contains(timer.name))
 }
 
-test "the manual explains the probe, and doesn't offer two right answers" {
-  expect manual.contains("USING THE PROBE") and manual.contains("If only the sound is wrong")
-  expect not manual.contains("either answer")
+// A stuck bit in U6 and the same one in U7 are different answers, though they sound the same.
+test "when only the sound is wrong, the manual says to tell U6 from U7 with the probe" {
+  expect manual.contains("If only the sound is wrong") and manual.contains("USING THE PROBE")
+  expect manual.contains("sounds the same in U6 and U7. Probe it at U6 to tell which.\n")
+
+  // It leaves answers for the bench to judge, so it can't promise that a wrong one counts.
+  expect not manual.contains("answer")
 }
 
 test "the manual's section on the probe says what the lamp probe shows" {
