@@ -19,6 +19,13 @@ test "a bad option is refused" with scenarios {
   with_tool(() => { expect run_command("--job seven").exit_code == 2 })
 }
 
+test "a style with any other name is refused" with scenarios {
+  with_tool(() => {
+    result = run_command("--job 7 --style fancy", input: "quit\n")
+    expect result.exit_code == 2 and result.stdout == "" and result.stderr.contains("--style")
+  })
+}
+
 test "a probe with any other name, or none, is refused" with scenarios {
   name = each("scope", "lamps", "")
   with_tool(() => {

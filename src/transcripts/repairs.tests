@@ -98,3 +98,118 @@ test "new video timers mend a board that new tone timers didn't" with scenarios 
     Mended, but the shop paid for good parts. Read the symptoms before you swap.
     """)
 }
+
+test "a wrong answer points to the first reading that contradicts it, if any does" with scenarios {
+  commands = [
+    "probe U3 A5", "answer U2 A3 A5", "frame columns", "hint", "frame rows", "answer U3 A3 A4",
+    "answer a5 a3 u3", "swap U3",
+  ]
+  check_job("--job 12 --probe lamp", commands, """
+    [probe U3 A5, on your board]
+    Pulsing.
+    Same as a good board. 277 candidates are left.
+
+    No. 276 candidates are left.
+    None of the tests that you've run would show the difference.
+
+    [frame columns, on your board]
+      |###  #  ### ### # # ### ### ### ###  #  ### ### # # ### ### ### |
+      |# # ##    #   # # # #   #     # # # ##    #   # # # #   #     # |
+      |# #  #  ###  ## ### ### ###   # # #  #  ###  ## ### ### ###   # |
+      |# #  #  #     #   #   # # #   # # #  #  #     #   #   # # #   # |
+      |### ### ### ###   # ### ###   # ### ### ### ###   # ### ###   # |
+      |ooo  o  ooo ooo o o ooo ooo ooo ooo  o  ooo ooo o o ooo ooo ooo |
+      |o o oo    o   o o o o   o     o o o oo    o   o o o o   o     o |
+      |o o  o  ooo  oo ooo ooo ooo   o o o  o  ooo  oo ooo ooo ooo   o |
+      |o o  o  o     o   o   o o o   o o o  o  o     o   o   o o o   o |
+      |ooo ooo ooo ooo   o ooo ooo   o ooo ooo ooo ooo   o ooo ooo   o |
+      |###  #  ### ### # # ### ### ### ### ###  #  ##   ## ##  ### ### |
+      |# # ##    #   # # # #   #     # # # # # # # # # #   # # #   #   |
+      |# #  #  ###  ## ### ### ###   # ### ### ### ##  #   # # ##  ##  |
+      |# #  #  #     #   #   # # #   # # #   # # # # # #   # # #   #   |
+      |### ### ### ###   # ### ###   # ### ### # # ##   ## ##  ### #   |
+      |ooo  o  ooo ooo o o ooo ooo ooo ooo ooo  o  oo   oo oo  ooo ooo |
+      |o o oo    o   o o o o   o     o o o o o o o o o o   o o o   o   |
+      |o o  o  ooo  oo ooo ooo ooo   o ooo ooo ooo oo  o   o o oo  oo  |
+      |o o  o  o     o   o   o o o   o o o   o o o o o o   o o o   o   |
+      |ooo ooo ooo ooo   o ooo ooo   o ooo ooo o o oo   oo oo  ooo o   |
+      |###  #  ### ### # # ### ### ### ###  #  ### ### # # ### ### ### |
+      |# # ##    #   # # # #   #     # # # ##    #   # # # #   #     # |
+      |# #  #  ###  ## ### ### ###   # # #  #  ###  ## ### ### ###   # |
+      |# #  #  #     #   #   # # #   # # #  #  #     #   #   # # #   # |
+      |### ### ### ###   # ### ###   # ### ### ### ###   # ### ###   # |
+      |ooo  o  ooo ooo o o ooo ooo ooo ooo  o  ooo ooo o o ooo ooo ooo |
+      |o o oo    o   o o o o   o     o o o oo    o   o o o o   o     o |
+      |o o  o  ooo  oo ooo ooo ooo   o o o  o  ooo  oo ooo ooo ooo   o |
+      |o o  o  o     o   o   o o o   o o o  o  o     o   o   o o o   o |
+      |ooo ooo ooo ooo   o ooo ooo   o ooo ooo ooo ooo   o ooo ooo   o |
+      |###  #  ### ### # # ### ### ### ### ###  #  ##   ## ##  ### ### |
+      |# # ##    #   # # # #   #     # # # # # # # # # #   # # #   #   |
+      |# #  #  ###  ## ### ### ###   # ### ### ### ##  #   # # ##  ##  |
+      |# #  #  #     #   #   # # #   # # #   # # # # # #   # # #   #   |
+      |### ### ### ###   # ### ###   # ### ### # # ##   ## ##  ### #   |
+      |ooo  o  ooo ooo o o ooo ooo ooo ooo ooo  o  oo   oo oo  ooo ooo |
+      |o o oo    o   o o o o   o     o o o o o o o o o o   o o o   o   |
+      |o o  o  ooo  oo ooo ooo ooo   o ooo ooo ooo oo  o   o o oo  oo  |
+      |o o  o  o     o   o   o o o   o o o   o o o o o o   o o o   o   |
+      |ooo ooo ooo ooo   o ooo ooo   o ooo ooo o o oo   oo oo  ooo o   |
+    Differs from a good board. 1 candidate is left.
+
+    No test can narrow it down further. Type `suspects` to see what's left.
+
+    [frame rows, on your board]
+      |### ### ### ### ### ### ### ### ### ### ### ### ### ### ### ### |
+      |# # # # # # # # # # # # # # # # # # # # # # # # # # # # # # # # |
+      |# # # # # # # # # # # # # # # # # # # # # # # # # # # # # # # # |
+      |# # # # # # # # # # # # # # # # # # # # # # # # # # # # # # # # |
+      |### ### ### ### ### ### ### ### ### ### ### ### ### ### ### ### |
+      | o   o   o   o   o   o   o   o   o   o   o   o   o   o   o   o  |
+      |oo  oo  oo  oo  oo  oo  oo  oo  oo  oo  oo  oo  oo  oo  oo  oo  |
+      | o   o   o   o   o   o   o   o   o   o   o   o   o   o   o   o  |
+      | o   o   o   o   o   o   o   o   o   o   o   o   o   o   o   o  |
+      |ooo ooo ooo ooo ooo ooo ooo ooo ooo ooo ooo ooo ooo ooo ooo ooo |
+      |### ### ### ### ### ### ### ### ### ### ### ### ### ### ### ### |
+      |# # # # # # # # # # # # # # # #   #   #   #   #   #   #   #   # |
+      |# # # # # # # # # # # # # # # # ### ### ### ### ### ### ### ### |
+      |# # # # # # # # # # # # # # # # #   #   #   #   #   #   #   #   |
+      |### ### ### ### ### ### ### ### ### ### ### ### ### ### ### ### |
+      | o   o   o   o   o   o   o   o  ooo ooo ooo ooo ooo ooo ooo ooo |
+      |oo  oo  oo  oo  oo  oo  oo  oo    o   o   o   o   o   o   o   o |
+      | o   o   o   o   o   o   o   o   oo  oo  oo  oo  oo  oo  oo  oo |
+      | o   o   o   o   o   o   o   o    o   o   o   o   o   o   o   o |
+      |ooo ooo ooo ooo ooo ooo ooo ooo ooo ooo ooo ooo ooo ooo ooo ooo |
+      |# # # # # # # # # # # # # # # # # # # # # # # # # # # # # # # # |
+      |# # # # # # # # # # # # # # # # # # # # # # # # # # # # # # # # |
+      |### ### ### ### ### ### ### ### ### ### ### ### ### ### ### ### |
+      |  #   #   #   #   #   #   #   #   #   #   #   #   #   #   #   # |
+      |  #   #   #   #   #   #   #   #   #   #   #   #   #   #   #   # |
+      |ooo ooo ooo ooo ooo ooo ooo ooo ooo ooo ooo ooo ooo ooo ooo ooo |
+      |o   o   o   o   o   o   o   o   o   o   o   o   o   o   o   o   |
+      |ooo ooo ooo ooo ooo ooo ooo ooo ooo ooo ooo ooo ooo ooo ooo ooo |
+      |  o   o   o   o   o   o   o   o   o   o   o   o   o   o   o   o |
+      |ooo ooo ooo ooo ooo ooo ooo ooo ooo ooo ooo ooo ooo ooo ooo ooo |
+      |# # # # # # # # # # # # # # # # ### ### ### ### ### ### ### ### |
+      |# # # # # # # # # # # # # # # # #   #   #   #   #   #   #   #   |
+      |### ### ### ### ### ### ### ### ### ### ### ### ### ### ### ### |
+      |  #   #   #   #   #   #   #   # # # # # # # # # # # # # # # # # |
+      |  #   #   #   #   #   #   #   # ### ### ### ### ### ### ### ### |
+      |ooo ooo ooo ooo ooo ooo ooo ooo ooo ooo ooo ooo ooo ooo ooo ooo |
+      |o   o   o   o   o   o   o   o     o   o   o   o   o   o   o   o |
+      |ooo ooo ooo ooo ooo ooo ooo ooo   o   o   o   o   o   o   o   o |
+      |  o   o   o   o   o   o   o   o   o   o   o   o   o   o   o   o |
+      |ooo ooo ooo ooo ooo ooo ooo ooo   o   o   o   o   o   o   o   o |
+    Differs from a good board. 1 candidate is left.
+
+    No. 1 candidate is left.
+    Compare your reading with `try U3 A3 A4 on frame columns`.
+
+    Right! The fault: address lines A3 and A5 are joined in U3, the tile latch.
+    Now swap the part.
+
+    {mended_picture()}
+    You fit a new tile latch at U3, and the board passes every test.
+    The fault: address lines A3 and A5 are joined in U3, the tile latch.
+    2 tests, 1 probe, 0 hints, 2 wrong answers, 0 wasted parts.
+    A sound repair. Try the next with no hints and no wrong answers.
+    """)
+}

@@ -211,3 +211,59 @@ test "five lamp probes are hunting" with scenarios {
     Mended by hunting. Read the symptoms first, and probe only to confirm.
     """)
 }
+
+test "a swap with no answer mends the board, but leaves the fault unnamed" with scenarios {
+  commands = ["frame later", "hint", "swap U8"]
+  check_job("--job 71", commands, """
+    [frame later, on your board]
+      |@ @  @  @@@ @ @         ###  #  ### ### ###                     |
+      |@@@ @ @  @  @ @         # # ##    # #   # #         % % % % % % |
+      |@@@ @ @  @  @@@         # #  #  ### ### # #         %%% %%% %%% |
+      |@ @ @ @  @  @ @         # #  #  #     # # #          %   %   %  |
+      |@ @  @   @  @ @         ### ### ### ### ###                     |
+      |................................................................|
+      |.........#...........................................#.$$$$.....|
+      |.................#..#.....+............--.............$$$$....+.|
+      |..................##..................----...........$$$$.......|
+      |..*......*.....##.##.##..............------..........$$$$.......|
+      |..**....**.....########.............--------.........$$$$.......|
+      |..***..***.....########..............------..........$$$$$..$...|
+      |..********......######........................#.......$$$$$$....|
+      |...*.**.*......###..###................................$$$$.....|
+      |....****........#....#..........................................|
+      |.....**.........................................................|
+      |.................................#..............................|
+      |..........+..................@@.................................|
+      |...........................@@@@@@................&...&.....+....|
+      |...........................@.@@.@................&&&&&..........|
+      |...%%%%%%..................@@@@@@..........==....&.&.&...,,.....|
+      |..%%%%%%%%.................@@@@@@.........====...&&&&&..,,,,....|
+      |.%%%%%%%%%%................@.@@.@........======...&&&..&,,,,....|
+      |%%%%%%%%%%%%...............@@@@@@.......========.&&&&&.&,,,,....|
+      |%%%%%%%%%%%%.................@@.........========.&&&&&.&.,,.....|
+      |~~~~~~~~~~~~.................--.........--------.&&&&&&..==.....|
+      |~@@~~  ~~@@~++++++++.........--.........-@@--  -++++++++.==.....|
+      |~@@~~  ~~@@~.+.+.+.+.xx......--.........-@@--  -.+.+.+.+.==..xx.|
+      |~~~~~  ~~~~~++++++++xxxx.....--.........-----  -++++++++.==.xxxx|
+      |~~~~~  ~~~~~.+.+.+.+xxxx.....--.........-----  -.+.+.+.+.==.xxxx|
+      |,,,,,,,,,,,,,,,,,,,,,,,,,,,,,,,,,,,,,,,,,,,,,,,,,,,,,,,,,,,,,,,,|
+      |,x,x,*,,,x,x,x,x,@,,,x,x,x,x,x,x,#,,,x,x,x,x,*,,,x,x,x,x,@,,,x,x|
+      |x,x,*,*,x,x,x,x,@,@,x,x,x,x,x,x,#,#,x,x,x,x,*,*,x,x,x,x,@,@,x,x,|
+      |,,,,,*,,,,,,,,,,,@,,,,,,,,,,,,,,,#,,,,,,,,,,,*,,,,,,,,,,,@,,,,,,|
+      |,,,,,,,,,,,,,,,,,,,,,,,,,,,,,,,,,,,,,,,,,,,,,,,,,,,,,,,,,,,,,,,,|
+      |            **  **  ***  **  **      ** ***  *  **  ***         |
+      |            * * * * *   *   *       *    *  * * * *  *          |
+      |            **  **  **   *   *       *   *  *** **   *          |
+      |            *   * * *     *   *       *  *  * * * *  *          |
+      |            *   * * *** **  **      **   *  * * * *  *          |
+    Differs from a good board. 1 candidate is left.
+
+    No test can narrow it down further. Type `suspects` to see what's left.
+
+    {mended_picture()}
+    You fit new video timers at U8, and the board passes every test.
+    The fault: the frame timer has stopped in U8, the video timers.
+    1 test, 0 probes, 0 hints, 0 wrong answers, 0 wasted parts.
+    Mended. Next time, name the fault with `answer` before you swap.
+    """)
+}
