@@ -84,7 +84,7 @@ been understood: reading what you type is only tested.
   unit makes each sample from the fetched notes and the timers' ticks. That a write or a fetch passes
   through the right parts is only tested.
 
-**The probe** (src/probe.stet, src/bench.stet, src/session.stet)
+**The probe** (src/probing.stet, src/bench.stet, src/session.stet)
 - A job has the probe that `--probe` chose, and every command uses that one, even `good` and `try`.
   The lamp probe's reading is always one of its three lines, with no count. Which lamp is lit is only
   tested.

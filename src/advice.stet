@@ -1,19 +1,19 @@
 // Chooses the next test by running every test on every candidate. It never sees the real fault.
 import ./bench { Reading, Test, symptom, tests_with }
 import ./faults { Fault }
-import ./probe { Probe }
+import ./probing { Probe }
 
 // Returns the test that leaves the fewest candidates on average, or none if no test separates any
 // two. A tie goes to the earlier test.
-pub fn suggest(candidates: [Fault], kind: Probe) -> Test? {
+pub fn suggest(candidates: [Fault], probe: Probe) -> Test? {
   claim if result is some(test) {
-    tests_with(kind).has(test) and any one in candidates {
+    tests_with(probe).has(test) and any one in candidates {
       any other in candidates { symptom(one, test) != symptom(other, test) }
     }
   }
 
   claim if result is none {
-    every test in tests_with(kind) {
+    every test in tests_with(probe) {
       every one in candidates {
         every other in candidates { symptom(one, test) == symptom(other, test) }
       }
@@ -22,11 +22,12 @@ pub fn suggest(candidates: [Fault], kind: Probe) -> Test? {
 
   // No test leaves fewer than the suggested one, and every test before it leaves more.
   claim if result is some(best) {
-    every test in tests_with(kind) { score(candidates, best) <= score(candidates, test) }
+    every test in tests_with(probe) { score(candidates, best) <= score(candidates, test) }
   }
 
   claim if result is some(best) {
-    tests_with(kind).first_where(test => score(candidates, test) == score(candidates, best)) == best
+    tests_with(probe).first_where(test => score(candidates, test) == score(candidates, best))
+      == best
   }
 
   // Whichever candidate is the real fault, taking the hint rules out another.
@@ -36,7 +37,7 @@ pub fn suggest(candidates: [Fault], kind: Probe) -> Test? {
     }
   }
 
-  best = tests_with(kind).min_by(test => score(candidates, test)) else panic("the bench has tests")
+  best = tests_with(probe).min_by(test => score(candidates, test)) else panic("the bench has tests")
   if separates(candidates, best) { return best }
 
   // Even the best test has the worst score, so every test has.

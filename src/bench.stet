@@ -2,7 +2,7 @@
 // always gives the same reading for a test.
 import ./board { Board, Memory, clock_hz }
 import ./faults { Fault, Timer }
-import ./probe { Lamp, Pin, Probe, all_pins }
+import ./probing { Lamp, Pin, Probe, all_pins }
 import ./screens { Screen }
 import ./tone { Melody, Note }
 import ./video
@@ -18,7 +18,8 @@ pub fn Pattern.byte_at(self, address: u8) -> u8 {
   }
 }
 
-pub type Test = memory(Memory, Pattern) | frame(Screen) | sound(Melody) | timers | probe(Probe, Pin)
+// Each test is named for what it looks at.
+pub type Test = memory(Memory, Pattern) | frame(Screen) | sound(Melody) | timers | pin(Probe, Pin)
 
 // The tone RAM is missing, because the processor can only write to it.
 const readable: List<Memory> = [:tiles, :sprites]
@@ -27,18 +28,18 @@ const counter_tests: List<Test> = list_tests(:counter)
 const lamp_tests: List<Test> = list_tests(:lamp)
 
 // Every test that a learner who holds this kind of probe can run.
-pub table tests_with(kind: Probe) -> [Test] {
+pub table tests_with(probe: Probe) -> [Test] {
   :counter => counter_tests
   :lamp    => lamp_tests
 }
 
-pub proof fn tests_use_only_their_own_probe(kind: Probe) {
-  claim every test in tests_with(kind) {
-    if test is :probe(used, _) { used == kind }
+pub proof fn tests_use_only_their_own_probe(probe: Probe) {
+  claim every test in tests_with(probe) {
+    if test is :pin(its_probe, _) { its_probe == probe }
   }
 }
 
-fn list_tests(kind: Probe) -> List<Test> {
+fn list_tests(probe: Probe) -> List<Test> {
   var tests = List<Test>()
   for memory in readable {
     for pattern in Pattern.all { tests.push(:memory(memory, pattern)) }
@@ -47,7 +48,7 @@ fn list_tests(kind: Probe) -> List<Test> {
   for screen in Screen.all { tests.push(:frame(screen)) }
   for melody in Melody.all { tests.push(:sound(melody)) }
   tests.push(:timers)
-  for pin in all_pins { tests.push(:probe(kind, pin)) }
+  for pin in all_pins { tests.push(:pin(probe, pin)) }
   tests
 }
 
@@ -58,7 +59,7 @@ pub fn Test.command(self) -> Text {
     :frame(screen) => "frame {screen.name}"
     :sound(melody) => "sound {melody.name}"
     :timers => "timers"
-    :probe(_, pin) => "probe {pin.code()}"
+    :pin(_, pin) => "probe {pin.code()}"
   }
 }
 
@@ -89,12 +90,12 @@ pub fn run(switched_on: Board, test: Test) -> Reading {
     }
     :sound(melody) => :notes(melody, tone.measure(record(board, melody)))
     :timers => :rates(Timer.all.map(timer => board.count_ticks(timer, clock_hz)))
-    :probe(kind, pin) => {
+    :pin(probe, pin) => {
       bytes = checker_for(pin)
-      high = probe.count_high(board, pin, bytes)
-      match kind {
+      high = probing.count_high(board, pin, bytes)
+      match probe {
         :counter => :pulses(high, bytes.size)
-        :lamp => :lamp(probe.lamp_for(high, bytes.size))
+        :lamp => :lamp(probing.lamp_for(high, bytes.size))
       }
     }
   }
@@ -109,14 +110,14 @@ fn checker_for(pin: Pin) -> List<u8> {
 pub fn symptom(fault: Fault, test: Test) -> Reading { run(Board.with_fault(fault), test) }
 
 // A probe gives a good board's reading until the pin's signal reaches the faulty part.
-pub proof fn probes_read_as_good_before_the_fault(fault: Fault, kind: Probe, pin: Pin) {
-  require pin.part.address_lines > 0 and probe.comes_before(pin, fault)
+pub proof fn probes_read_as_good_before_the_fault(fault: Fault, probe: Probe, pin: Pin) {
+  require pin.part.address_lines > 0 and probing.comes_before(pin, fault)
 
-  claim if symptom(fault, :probe(kind, pin)) returns reading {
-    if run(Board.good(), :probe(kind, pin)) returns normal { reading == normal }
+  claim if symptom(fault, :pin(probe, pin)) returns reading {
+    if run(Board.good(), :pin(probe, pin)) returns normal { reading == normal }
   }
 
-  probe.reads_as_good_before_the_fault(fault, pin, checker_for(pin))
+  probing.reads_as_good_before_the_fault(fault, pin, checker_for(pin))
 }
 
 // Returns what comes out of the speaker in a sound test.
@@ -127,19 +128,19 @@ pub fn record(switched_on: Board, melody: Melody) -> List<u8> {
 }
 
 // Faults that look alike count as the same answer.
-pub fn look_alike(one: Fault, other: Fault, kind: Probe) -> Bool {
-  claim result == every test in tests_with(kind) { symptom(one, test) == symptom(other, test) }
+pub fn look_alike(one: Fault, other: Fault, probe: Probe) -> Bool {
+  claim result == every test in tests_with(probe) { symptom(one, test) == symptom(other, test) }
 
-  one == other or tests_with(kind).all(test => symptom(one, test) == symptom(other, test))
+  one == other or tests_with(probe).all(test => symptom(one, test) == symptom(other, test))
 }
 
 // Whether some test tells a board with this fault from a good one.
-pub fn shows(fault: Fault, kind: Probe) -> Bool {
-  claim result == any test in tests_with(kind) { symptom(fault, test) != run(Board.good(), test) }
+pub fn shows(fault: Fault, probe: Probe) -> Bool {
+  claim result == any test in tests_with(probe) { symptom(fault, test) != run(Board.good(), test) }
 
-  not passes_every_test(Board.with_fault(fault), kind)
+  not passes_every_test(Board.with_fault(fault), probe)
 }
 
-pub fn passes_every_test(board: Board, kind: Probe) -> Bool {
-  tests_with(kind).all(test => run(board, test) == run(Board.good(), test))
+pub fn passes_every_test(board: Board, probe: Probe) -> Bool {
+  tests_with(probe).all(test => run(board, test) == run(Board.good(), test))
 }

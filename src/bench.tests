@@ -3,8 +3,8 @@ import ./helpers { broken }
 
 // Hints break their ties by this order.
 test "the tests are the memory patterns, and then frames, sounds, timers and probes" {
-  kind = each(Probe.all)
-  expect tests_with(kind)[..16].map(test => test.command()) == [
+  probe = each(Probe.all)
+  expect tests_with(probe)[..16].map(test => test.command()) == [
     "memory tiles zeros",
     "memory tiles ones",
     "memory tiles checker",
@@ -23,7 +23,7 @@ test "the tests are the memory patterns, and then frames, sounds, timers and pro
     "timers",
   ]
 
-  expect tests_with(kind)[16..] == all_pins.map(pin => Test.probe(kind, pin))
+  expect tests_with(probe)[16..] == all_pins.map(pin => Test.pin(probe, pin))
 }
 
 test "a stuck bit shows only in a pattern that drives it the other way" {
@@ -73,18 +73,18 @@ test "joined lines in the tile latch repeat columns" {
   expect bad[..16] == concat([good[..4], good[..4], good[..4], good[12..16]])
 }
 
-fn all_readings(board: Board, kind: Probe) -> List<Reading> {
-  tests_with(kind).map(test => run(board, test))
+fn all_readings(board: Board, probe: Probe) -> List<Reading> {
+  tests_with(probe).map(test => run(board, test))
 }
 
 test "every fault shows, and no two look alike, with either probe" {
-  kind = each(Probe.all)
-  groups = catalog.group_by(fault => all_readings(Board.with_fault(fault), kind))
-  expect not groups.has(all_readings(Board.good(), kind)) and groups.size == catalog.size
+  probe = each(Probe.all)
+  groups = catalog.group_by(fault => all_readings(Board.with_fault(fault), probe))
+  expect not groups.has(all_readings(Board.good(), probe)) and groups.size == catalog.size
 }
 
 test "every fault shows without a probe, and only the tone unit's stuck bits need one" {
-  tests = tests_with(:counter).filter(test => test is not :probe(_, _))
+  tests = tests_with(:counter).filter(test => test is not :pin(_, _))
   groups = catalog.group_by(fault => tests.map(test => symptom(fault, test)))
   expect not groups.has(tests.map(test => run(Board.good(), test)))
 

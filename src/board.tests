@@ -1,7 +1,7 @@
 import ./bench
 import ./faults { catalog }
 import ./helpers { broken }
-import ./probe
+import ./probing
 import ./screens
 import ./tone
 import ./video
@@ -128,15 +128,15 @@ test "each probe reads as the wire by wire model says, for every fault" {
   part = each(Part.all[..7])
   for fault in catalog {
     levels = plain_pins(fault, part).map(((address, byte)) => (wires(address), wires(byte)))
-    for pin in probe.all_pins.filter(pin => pin.part == part) {
+    for pin in probing.all_pins.filter(pin => pin.part == part) {
       high = levels.count(((address, byte)) => match pin.wire {
         :data_bit(line) => byte[line]
         :address_line(line) => address[line]
       })
 
-      expect bench.symptom(fault, :probe(:counter, pin)) == :pulses(high, levels.size)
+      expect bench.symptom(fault, :pin(:counter, pin)) == :pulses(high, levels.size)
 
-      :lamp(lamp) = bench.symptom(fault, :probe(:lamp, pin)) else panic("not a lamp")
+      :lamp(lamp) = bench.symptom(fault, :pin(:lamp, pin)) else panic("not a lamp")
       expect (lamp == :low) == (high == 0) and (lamp == :high) == (high == levels.size)
     }
   }

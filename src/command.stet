@@ -1,7 +1,7 @@
 // What the learner can type at the prompt.
 import ./bench { Test, tests_with }
 import ./faults { Fault, Part }
-import ./probe { Probe }
+import ./probing { Probe }
 
 pub type Command =
   | run(Test)
@@ -25,12 +25,12 @@ pub table Mistake | advice: Str {
   incomplete_try  | "Name a fault and a test, as in `try U2 D3 high on memory tiles zeros`."
 }
 
-table purpose_of(kind: Probe) -> Str {
+table purpose_of(probe: Probe) -> Str {
   :counter => "count how often one pin is high"
   :lamp    => "see if one pin is low, high or pulsing"
 }
 
-pub fn help(kind: Probe) -> Text {
+pub fn help(probe: Probe) -> Text {
   """
     Tests
       frame game          look at the game's opening picture
@@ -44,7 +44,7 @@ pub fn help(kind: Probe) -> Text {
                           RAM is tiles or sprites
                           PATTERN is zeros, ones, checker or address
       timers              count each timer's ticks
-      probe PART LINE     {purpose_of(kind)}, as in probe U3 A5
+      probe PART LINE     {purpose_of(probe)}, as in probe U3 A5
                           PART is U1 to U7
                           LINE is D0 to D7 or A0 to A7 (A0 to A4 on U6 and U7)
     Repair
@@ -73,9 +73,9 @@ pub spec fn Command.test(self) -> Test? {
   }
 }
 
-pub fn parse(line: Str, kind: Probe) -> Command {
+pub fn parse(line: Str, probe: Probe) -> Command {
   // No command reaches for another probe than the one that the learner holds.
-  claim if succeeds and result.test() is some(:probe(used, _)) { used == kind }
+  claim if succeeds and result.test() is some(:pin(its_probe, _)) { its_probe == probe }
 
   lowered = line.lower_ascii()
   words = lowered.words().list()
@@ -89,23 +89,23 @@ pub fn parse(line: Str, kind: Probe) -> Command {
     ["answer", ..] => :answer(parse_fault(words[1..]))
     ["swap", label] => :swap(Part.parse(label) else fail Mistake.unknown_part)
     ["swap", ..] => fail Mistake.unknown_part
-    ["good", ..] => :run_good(parse_test(words[1..], kind))
+    ["good", ..] => :run_good(parse_test(words[1..], probe))
     ["try", ..] => {
       on = words.find("on") else fail Mistake.incomplete_try
-      :run_with(parse_fault(words[1..on]), parse_test(words[on + 1..], kind))
+      :run_with(parse_fault(words[1..on]), parse_test(words[on + 1..], probe))
     }
-    ["memory" | "frame" | "sound" | "timers" | "probe", ..] => :run(parse_test(words, kind))
+    ["memory" | "frame" | "sound" | "timers" | "probe", ..] => :run(parse_test(words, probe))
     else => fail Mistake.unknown_command
   }
 }
 
-fn parse_test(words: [Str], kind: Probe) -> Test {
-  claim if succeeds and result is :probe(used, _) { used == kind }
+fn parse_test(words: [Str], probe: Probe) -> Test {
+  claim if succeeds and result is :pin(its_probe, _) { its_probe == probe }
 
-  proof bench.tests_use_only_their_own_probe(kind)
+  proof bench.tests_use_only_their_own_probe(probe)
   wanted = words.join(" ")
   mistake: Mistake = if words is ["probe", ..] { :unknown_pin } else { :unknown_test }
-  tests_with(kind).first_where(test => test.command().equals_no_case_ascii(wanted))
+  tests_with(probe).first_where(test => test.command().equals_no_case_ascii(wanted))
     else fail mistake
 }
 

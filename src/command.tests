@@ -1,18 +1,18 @@
 import ./helpers { fault_named, pin_named }
 
 test "every test can be run by its command, and the help names its words" {
-  kind = each(Probe.all)
-  for test in tests_with(kind) {
-    expect parse(test.command(), kind) == :run(test)
-    expect parse("good {test.command()}", kind) == :run_good(test)
-    expect parse("try U8 frame on {test.command()}", kind)
+  probe = each(Probe.all)
+  for test in tests_with(probe) {
+    expect parse(test.command(), probe) == :run(test)
+    expect parse("good {test.command()}", probe) == :run_good(test)
+    expect parse("try U8 frame on {test.command()}", probe)
       == :run_with(fault_named("U8 frame"), test)
-    if test is not :probe(_, _) {
-      expect test.command().words().all(word => help(kind).contains(word))
+    if test is not :pin(_, _) {
+      expect test.command().words().all(word => help(probe).contains(word))
     }
   }
 
-  expect help(kind).contains("probe PART LINE")
+  expect help(probe).contains("probe PART LINE")
 }
 
 test "each other command means what it says" {
@@ -29,7 +29,7 @@ test "case and spacing don't matter" {
   expect parse("  Try u2  D3 HIGH on\tTimers ", :counter)
     == :run_with(fault_named("U2 D3 high"), :timers)
   expect parse(each("PROBE u2 a5", " probe  U2\tA5 "), :counter)
-    == :run(:probe(:counter, pin_named("U2 A5")))
+    == :run(:pin(:counter, pin_named("U2 A5")))
 }
 
 test "a mistake is named" {

@@ -2,7 +2,7 @@
 import ./bench { Pattern, Reading }
 import ./board { clock_hz }
 import ./faults { Timer }
-import ./probe { Lamp }
+import ./probing { Lamp }
 import ./tone { Melody, Note, hz_step }
 import ./video { Color, height, width }
 
@@ -123,5 +123,5 @@ table state_of(lamp: Lamp) -> Str {
 }
 
 fn show_pulses(high: Int, accesses: Int) -> Text {
-  "{state_of(probe.lamp_for(high, accesses))}: high for {high} of {accesses} accesses.\n"
+  "{state_of(probing.lamp_for(high, accesses))}: high for {high} of {accesses} accesses.\n"
 }

@@ -45,7 +45,7 @@ test "a lamp is shown with no count" {
     (255, 256, "Pulsing.\n"),
     (32, 32, "Steady high.\n"),
   )
-  expect show(:lamp(probe.lamp_for(high, accesses)), each(Style.all)) == line
+  expect show(:lamp(probing.lamp_for(high, accesses)), each(Style.all)) == line
 }
 
 test "a picture in color has two pixels to a character" {
@@ -76,7 +76,7 @@ test "a sound shows what was written beside what was heard" {
 }
 
 test "readings that differ never look the same" {
-  test = each(bench.tests_with(each(probe.Probe.all)))
+  test = each(bench.tests_with(each(probing.Probe.all)))
   readings = Set.of(catalog.map(fault => bench.symptom(fault, test))).keys()
   for style in Style.all {
     expect Set.of(readings.map(reading => show(reading, style))).size == readings.size
@@ -190,11 +190,11 @@ fn read_screen(text: Str, test: bench.Test, style: Style) -> Reading {
     :frame(_) => :picture(if style == :color { read_color(text) } else { read_plain(text) })
     :sound(melody) => :notes(melody, read_notes(text, melody))
     :timers => :rates(text.lines()[1..].map(line => number(line.words().list()[2])))
-    :probe(:counter, _) => {
+    :pin(:counter, _) => {
       numbers = text.words().filter_map(word => word.parse_digits(10))
       :pulses(numbers[0], numbers[1])
     }
-    :probe(:lamp, _) => match text {
+    :pin(:lamp, _) => match text {
       "Steady low.\n" => :lamp(:low)
       "Steady high.\n" => :lamp(:high)
       "Pulsing.\n" => :lamp(:pulsing)
@@ -204,7 +204,7 @@ fn read_screen(text: Str, test: bench.Test, style: Style) -> Reading {
 }
 
 test "every reading that any fault gives can be read back from the screen" {
-  (test, style) = (each(bench.tests_with(each(probe.Probe.all))), each(Style.all))
+  (test, style) = (each(bench.tests_with(each(probing.Probe.all))), each(Style.all))
   for reading in Set.of(catalog.map(fault => bench.symptom(fault, test))) {
     expect read_screen(show(reading, style), test, style) == reading
   }

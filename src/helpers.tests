@@ -1,6 +1,6 @@
 import ./board { Board }
 import ./faults { Fault }
-import ./probe { Pin, all_pins }
+import ./probing { Pin, all_pins }
 
 pub fn fault_named(code: Str) -> Fault {
   Fault.parse(code.words().list()) else panic("not a fault")

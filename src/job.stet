@@ -4,7 +4,7 @@ import random
 import ./bench { Reading, Test, look_alike, shows, symptom, tests_with }
 import ./board { Board }
 import ./faults { Fault, Part, catalog }
-import ./probe { Probe }
+import ./probing { Probe }
 import ./tone { Melody }
 
 // The candidates are the faults that fit everything that the learner has seen.
@@ -15,11 +15,11 @@ pub type Job { fault: Fault, pub readonly probe: Probe, pub readonly candidates:
 // Lets other modules' claims name the fault. Their code can't call it.
 pub spec fn Job.planted(self) -> Fault { @fault }
 
-pub fn Job.new(fault: Fault, kind: Probe) -> Job {
-  require catalog.has(fault), shows(fault, kind)
-  claim result.fault == fault and result.probe == kind and result.candidates == catalog
+pub fn Job.new(fault: Fault, probe: Probe) -> Job {
+  require catalog.has(fault), shows(fault, probe)
+  claim result.fault == fault and result.probe == probe and result.candidates == catalog
 
-  Job { fault, probe: kind, candidates: catalog }
+  Job { fault, probe, candidates: catalog }
 }
 
 // Picks the part first, since otherwise the timer chips, with so few faults, would hardly come up.
@@ -80,11 +80,11 @@ pub fn Job.swap(edit self, part: Part) -> Repair? {
 
 fn swapped(part: Part, fault: Fault) -> Board { Board.with_fault(fault).with_new_part(part) }
 
-fn mends(part: Part, fault: Fault, kind: Probe) -> Bool {
-  claim result == (part == fault.part or not shows(fault, kind))
+fn mends(part: Part, fault: Fault, probe: Probe) -> Bool {
+  claim result == (part == fault.part or not shows(fault, probe))
 
   proof board.only_the_faulty_part_matters(fault, part)
-  bench.passes_every_test(swapped(part, fault), kind)
+  bench.passes_every_test(swapped(part, fault), probe)
 }
 
 pub fn Job.give_up(self) -> Fault { @fault }

@@ -22,8 +22,8 @@ test "a wrong answer rules out just that fault" {
 }
 
 test "only a new part in the faulty place mends the board" {
-  (part, kind) = (each(Part.all), each(Probe.all))
-  for fault in catalog { expect mends(part, fault, kind) == (part == fault.part) }
+  (part, probe) = (each(Part.all), each(Probe.all))
+  for fault in catalog { expect mends(part, fault, probe) == (part == fault.part) }
 }
 
 test "a swap that doesn't help rules out that part" {
@@ -33,9 +33,9 @@ test "a swap that doesn't help rules out that part" {
 }
 
 test "every fault makes a job, which its own part mends" {
-  kind = each(Probe.all)
+  probe = each(Probe.all)
   for fault in catalog {
-    var job = Job.new(fault, kind)
+    var job = Job.new(fault, probe)
     job.candidates = [fault]  // Trying the swap on all of them each time would be slow.
     expect job.swap(fault.part) == Repair { fault, board: Board.good() }
   }
@@ -50,6 +50,6 @@ test "a stuck bit in the tone RAM and the same one in its latch are different an
 
 test "joined lines get past the lamp probe, so it can't rule them in or out" {
   var job = Job.new(fault_named("U3 A3 A5"), :lamp)
-  expect job.run(:probe(:lamp, pin_named("U3 A5"))) == :lamp(:pulsing)
+  expect job.run(:pin(:lamp, pin_named("U3 A5"))) == :lamp(:pulsing)
   expect job.candidates == catalog
 }

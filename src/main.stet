@@ -3,7 +3,7 @@ import cli
 import io
 import ./display { Style }
 import ./job
-import ./probe { Probe }
+import ./probing { Probe }
 import ./session { Session }
 import ./wav
 
@@ -64,7 +64,7 @@ claim never uses job.Job.give_up except [Session.respond]
 // Returns the exit code. A sound that can't be saved makes it 1, but doesn't end the job.
 fn work(options: Options) -> u8 {
   claim Session.new.calls.size <= 1
-  claim before Session.new(_, _, kind) { kind == options.probe }
+  claim before Session.new(_, _, probe) { probe == options.probe }
   claim if succeeds {
     after Session.respond(_, _) returned reply { io.write_stdout(reply.text) returned _ }
   }

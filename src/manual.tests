@@ -3,7 +3,7 @@ import server/scenarios
 import ./bench { Test, run, symptom }
 import ./board { Board, Memory }
 import ./faults { Fault, Part, catalog }
-import ./probe { Lamp, all_pins }
+import ./probing { Lamp, all_pins }
 import ./screens { Screen }
 import ./session { Session }
 import ./tone { Melody }
@@ -136,7 +136,7 @@ test "the address pattern names both joined lines, in the way that the manual sa
 
 test "a good pin is high for half of the accesses" {
   for pin in all_pins {
-    expect run(Board.good(), :probe(:counter, pin))
+    expect run(Board.good(), :pin(:counter, pin))
       == if pin.part is :tone_ram | :tone_latch { :pulses(16, 32) } else { :pulses(128, 256) }
   }
 }
@@ -159,7 +159,7 @@ test "a faulty line reads as good until the faulty part, and from there as the m
   part = each(Part.all)
   for fault in part.faults() {
     for pin in all_pins {
-      :pulses(high, accesses) = symptom(fault, :probe(:counter, pin)) else panic("not pulses")
+      :pulses(high, accesses) = symptom(fault, :pin(:counter, pin)) else panic("not pulses")
       is_reached = downstream(fault).has(pin.part)
       match (fault.defect, pin.wire) {
         (:stuck(held, level), :data_bit(line)) if is_reached and line == held => expect high
@@ -177,7 +177,7 @@ test "a faulty line reads as good until the faulty part, and from there as the m
 test "the lamp probe shows a stuck bit from the faulty part on, and every other line pulses" {
   part = each(Part.all)
   for pin in all_pins {
-    expect run(Board.good(), :probe(:lamp, pin)) == :lamp(:pulsing)
+    expect run(Board.good(), :pin(:lamp, pin)) == :lamp(:pulsing)
     for fault in part.faults() {
       is_reached = downstream(fault).has(pin.part)
       lamp: Lamp = match (fault.defect, pin.wire) {
@@ -186,7 +186,7 @@ test "the lamp probe shows a stuck bit from the faulty part on, and every other 
         else => :pulsing
       }
 
-      expect symptom(fault, :probe(:lamp, pin)) == :lamp(lamp)
+      expect symptom(fault, :pin(:lamp, pin)) == :lamp(lamp)
     }
   }
 }

@@ -1,7 +1,7 @@
 // How the learner went about a job.
 import ./bench { look_alike }
 import ./faults { Fault, Part }
-import ./probe { Probe }
+import ./probing { Probe }
 
 // The first right answer is a guess if more than one candidate was left just before it.
 pub type Diagnosis = unnamed | guessed | narrowed
@@ -19,12 +19,12 @@ pub data Scorecard {
 }
 
 // A swap isn't held against the learner if no test could have cleared that part.
-fn Scorecard.wasted_parts(self, fault: Fault, kind: Probe) -> Int {
-  @needless_swaps.count(part => not part.faults().any(other => look_alike(other, fault, kind)))
+fn Scorecard.wasted_parts(self, fault: Fault, probe: Probe) -> Int {
+  @needless_swaps.count(part => not part.faults().any(other => look_alike(other, fault, probe)))
 }
 
-pub fn Scorecard.summary(self, fault: Fault, kind: Probe) -> Text {
-  wasted = @wasted_parts(fault, kind)
+pub fn Scorecard.summary(self, fault: Fault, probe: Probe) -> Text {
+  wasted = @wasted_parts(fault, probe)
   counts = [
     @tests.with_noun("test", "tests"),
     @probes.with_noun("probe", "probes"),

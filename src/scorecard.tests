@@ -2,11 +2,11 @@ import ./helpers { fault_named }
 
 test "swapping the wrong one of the tone RAM and its latch is a waste" {
   (swapped, faulty) = each((Part.tone_ram, "U7"), (Part.tone_latch, "U6"))
-  kind = each(Probe.all)
+  probe = each(Probe.all)
   card = Scorecard { needless_swaps: [swapped] }
-  expect card.wasted_parts(fault_named("{faulty} D0 low"), kind) == 1
-  expect card.wasted_parts(fault_named("{faulty} A0 A1"), kind) == 1
-  expect card.wasted_parts(fault_named("U1 D0 low"), kind) == 1
+  expect card.wasted_parts(fault_named("{faulty} D0 low"), probe) == 1
+  expect card.wasted_parts(fault_named("{faulty} A0 A1"), probe) == 1
+  expect card.wasted_parts(fault_named("U1 D0 low"), probe) == 1
 }
 
 test "only an unaided diagnosis is a master's repair" {

@@ -8,7 +8,7 @@ import ./command { Command }
 import ./display { Style }
 import ./faults { Fault, Part, catalog }
 import ./job { Job }
-import ./probe { Probe }
+import ./probing { Probe }
 import ./scorecard { Scorecard }
 
 const manual: Str = embed "manual.txt"
@@ -26,9 +26,9 @@ pub type Session {
 // `sound` is what came out of the speaker, if the command played anything.
 pub data Reply { text: Text, sound: List<u8>? = none, is_last: Bool = false }
 
-pub fn Session.new(job_number: Int, style: Style, kind: Probe) -> Session {
+pub fn Session.new(job_number: Int, style: Style, probe: Probe) -> Session {
   claim result.job.planted() == job.fault_for(job_number) and result.job.candidates == catalog
-  claim result.job.probe == kind
+  claim result.job.probe == probe
 
   // The fault is nowhere but in the job, and the scorecard starts empty.
   claim result.job_number == job_number and result.style == style and result.seen.is_empty()
@@ -41,7 +41,7 @@ pub fn Session.new(job_number: Int, style: Style, kind: Probe) -> Session {
     diagnosis: :unnamed,
   }
 
-  Session { job_number, job: Job.new(job.fault_for(job_number), kind), style }
+  Session { job_number, job: Job.new(job.fault_for(job_number), probe), style }
 }
 
 pub fn Session.greeting(self) -> Text {
@@ -75,7 +75,7 @@ pub fn Session.respond(edit self, line: Str) -> Reply {
 // `Session.obey` claims that this is the text that a reply shows.
 pub proof fn the_lamp_probe_shows_no_count(line: Str, board: Board, style: Style) {
   claim if command.parse(line, :lamp) returns wanted {
-    if wanted.test() is some(test) and test is :probe(_, _) {
+    if wanted.test() is some(test) and test is :pin(_, _) {
       if display.show(bench.run(board, test), style) returns shown {
         shown == "Steady low.\n" or shown == "Steady high.\n" or shown == "Pulsing.\n"
       }
@@ -93,8 +93,8 @@ fn obeyed(session: Session, wanted: Command) -> (Session, Reply) {
 fn Session.obey(edit self, wanted: Command) -> Reply {
   spec fault = (old @job).planted()
   spec before = (old @job).candidates
-  spec kind = (old @job).probe
-  claim @job.planted() == fault and @job.probe == kind
+  spec probe = (old @job).probe
+  claim @job.planted() == fault and @job.probe == probe
 
   // A test shows the faulty board's reading, says truly whether that's normal, and leaves the
   // candidates that give it.
@@ -104,7 +104,7 @@ fn Session.obey(edit self, wanted: Command) -> Reply {
     result.text
         == "[{test.command()}, on your board]\n{display.show(reading, old @style)}"
           + (if is_normal { "Same as" } else { "Differs from" })
-          + " a good board. {progress(@job.candidates, kind)}\n"
+          + " a good board. {progress(@job.candidates, probe)}\n"
       and @job.candidates == before.filter(candidate => symptom(candidate, test) == reading)
   }
 
@@ -118,17 +118,17 @@ fn Session.obey(edit self, wanted: Command) -> Reply {
   }
 
   claim if wanted is :answer(guess) {
-    is_right = look_alike(guess, fault, kind)
+    is_right = look_alike(guess, fault, probe)
     result.text.starts_with(
-      if is_right { "Right! " } else { "No. {progress(@job.candidates, kind)}\n" }
+      if is_right { "Right! " } else { "No. {progress(@job.candidates, probe)}\n" }
     )
       and @job.candidates
-        == before.filter(candidate => look_alike(guess, candidate, kind) == is_right)
+        == before.filter(candidate => look_alike(guess, candidate, probe) == is_right)
   }
 
   // A right answer's reply names the real fault, unless there's still more than one candidate.
   claim if wanted is :answer(guess)
-      and look_alike(guess, fault, kind)
+      and look_alike(guess, fault, probe)
       and @job.candidates.size == 1 {
     result.text.starts_with("Right! The fault: {fault.description()}.")
   }
@@ -136,22 +136,22 @@ fn Session.obey(edit self, wanted: Command) -> Reply {
   // The faulty part can always be swapped, and only that or leaving ends the job.
   claim result.is_last == (wanted is :give_up | :quit or wanted == :swap(fault.part))
   claim if wanted == :swap(fault.part) {
-    result.text.ends_with(explain(fault, kind) + (old @card).summary(fault, kind))
+    result.text.ends_with(explain(fault, probe) + (old @card).summary(fault, probe))
   }
 
   claim if wanted is :swap(part) and part != fault.part {
     if (old @card).needless_swaps.has(part) {
       self == old self
     } else {
-      result.text.ends_with("but the board still fails. {progress(@job.candidates, kind)}\n")
+      result.text.ends_with("but the board still fails. {progress(@job.candidates, probe)}\n")
         and @job.candidates
-          == before.filter(candidate => candidate.part != part and bench.shows(candidate, kind))
+          == before.filter(candidate => candidate.part != part and bench.shows(candidate, probe))
     }
   }
 
   // A hint names the suggested test, and says truly what it can leave.
   claim if wanted is :hint {
-    if advice.suggest(before, kind) is some(test) {
+    if advice.suggest(before, probe) is some(test) {
       readings = advice.readings_of(before, test)
       result.text
         == "Try `{test.command()}`. The {before.size} candidates give "
@@ -163,7 +163,7 @@ fn Session.obey(edit self, wanted: Command) -> Reply {
   }
 
   // The other replies are about the job or the board that they should be.
-  claim if wanted is :suspects { result.text.starts_with(progress(@job.candidates, kind)) }
+  claim if wanted is :suspects { result.text.starts_with(progress(@job.candidates, probe)) }
   claim if wanted is :give_up { result.text.starts_with("The fault: {fault.description()}.") }
   claim if wanted is :run_good(test) {
     result.text
@@ -179,18 +179,18 @@ fn Session.obey(edit self, wanted: Command) -> Reply {
   // The session remembers each reading, and the scorecard counts just what was done.
   claim @seen
     == if wanted is :run(test) { old @seen + [(test, symptom(fault, test))] } else { old @seen }
-  claim @card.tests == old @card.tests + Int(wanted is :run(test) and test is not :probe(_, _))
-  claim @card.probes == old @card.probes + Int(wanted is :run(:probe(_, _)))
+  claim @card.tests == old @card.tests + Int(wanted is :run(test) and test is not :pin(_, _))
+  claim @card.probes == old @card.probes + Int(wanted is :run(:pin(_, _)))
   claim @card.hints
     == old @card.hints
-      + Int(wanted is :suspects or (wanted is :hint and advice.suggest(before, kind) is not none))
+      + Int(wanted is :suspects or (wanted is :hint and advice.suggest(before, probe) is not none))
   claim @card.wrong_answers
     == old @card.wrong_answers
-      + Int(wanted is :answer(guess) and not look_alike(guess, fault, kind))
+      + Int(wanted is :answer(guess) and not look_alike(guess, fault, probe))
   claim @card.diagnosis
     == if old @card.diagnosis == :unnamed
         and wanted is :answer(guess)
-        and look_alike(guess, fault, kind) {
+        and look_alike(guess, fault, probe) {
           if before.size > 1 { :guessed } else { :narrowed }
         } else {
           old @card.diagnosis
@@ -225,7 +225,7 @@ fn Session.obey(edit self, wanted: Command) -> Reply {
 
 fn Session.run(edit self, test: Test) -> Reply {
   reading = @job.run(test)
-  if test is :probe(_, _) { @card.probes += 1 } else { @card.tests += 1 }
+  if test is :pin(_, _) { @card.probes += 1 } else { @card.tests += 1 }
   @seen.push((test, reading))
   var reply = @report("your board", test, reading)
   if test is :sound(melody) { reply.sound = @job.record(melody) }
@@ -242,19 +242,19 @@ fn Session.compare(self, whose: Str, board: Board, test: Test) -> Reply {
   reply
 }
 
-fn progress(candidates: [Fault], kind: Probe) -> Text {
+fn progress(candidates: [Fault], probe: Probe) -> Text {
   claim result.starts_with("{candidates.size} candidate")
 
   // It says that they're the same answer just when no test tells any two of them apart.
   claim result.ends_with("the same answer.")
     == (candidates.size != 1 and every one in candidates {
       every other in candidates {
-        every test in bench.tests_with(kind) { symptom(one, test) == symptom(other, test) }
+        every test in bench.tests_with(probe) { symptom(one, test) == symptom(other, test) }
       }
     })
 
   if candidates.size == 1 { return "1 candidate is left." }
-  if candidates.all(candidate => look_alike(candidate, candidates[0], kind)) {
+  if candidates.all(candidate => look_alike(candidate, candidates[0], probe)) {
     return "{candidates.size} candidates are left, and they're the same answer."
   }
 
@@ -281,10 +281,10 @@ fn Session.answer(edit self, guess: Fault) -> Reply {
 }
 
 // A right answer may name a sound part that only looks faulty, so this goes by the candidates.
-fn diagnosis(candidates: [Fault], kind: Probe) -> Text {
+fn diagnosis(candidates: [Fault], probe: Probe) -> Text {
   claim if candidates is [only] { result.starts_with("The fault: {only.description()}.") }
 
-  if candidates is [only] { return "{explain(only, kind)}Now swap the part.\n" }
+  if candidates is [only] { return "{explain(only, probe)}Now swap the part.\n" }
   lines = candidates.map(candidate => "  {candidate.description()}\n")
   "The fault is one of these, and no test can tell which:\n{lines.join("")}"
     + "Now swap one of their parts, and the other if the board still fails.\n"
@@ -310,12 +310,12 @@ fn Session.swap(edit self, part: Part) -> Reply {
   }
 }
 
-fn explain(fault: Fault, kind: Probe) -> Text {
+fn explain(fault: Fault, probe: Probe) -> Text {
   claim result.starts_with("The fault: {fault.description()}.")
 
   var text = "The fault: {fault.description()}.\n"
   for other in catalog {
-    if other != fault and look_alike(other, fault, kind) {
+    if other != fault and look_alike(other, fault, probe) {
       text.add("No test can tell that from {other.code()}, so they're the same answer.\n")
     }
   }

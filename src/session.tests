@@ -1,7 +1,7 @@
 import ./helpers { fault_named }
 
-fn session_with(code: Str, kind: Probe = :counter) -> Session {
-  Session { ..Session.new(1, :plain, kind), job: Job.new(fault_named(code), kind) }
+fn session_with(code: Str, probe: Probe = :counter) -> Session {
+  Session { ..Session.new(1, :plain, probe), job: Job.new(fault_named(code), probe) }
 }
 
 fn Session.say(edit self, line: Str) -> Text { @respond(line).text }
@@ -39,13 +39,13 @@ test "looking at other boards rules nothing out" {
 }
 
 test "a probe tells a stuck bit in the tone RAM from one in its latch" {
-  (code, kind, reading, comparison) = each(
+  (code, probe, reading, comparison) = each(
     ("U6 D2 high", Probe.counter, "Steady high: high for 32 of 32 accesses.", "Differs from"),
     ("U7 D2 high", Probe.counter, "Pulsing: high for 16 of 32 accesses.", "Same as"),
     ("U6 D2 high", Probe.lamp, "Steady high.", "Differs from"),
     ("U7 D2 high", Probe.lamp, "Pulsing.", "Same as"),
   )
-  var session = session_with(code, kind)
+  var session = session_with(code, probe)
   expect session.say("sound scale").ends_with("3 candidates are left.\n")  // U1 sounds the same.
   expect session.say("memory tiles zeros").ends_with("2 candidates are left.\n")
   expect session.say("hint").starts_with("Try `probe U6 D2`.")
@@ -208,11 +208,11 @@ test "the longer replies fit a terminal of 80 columns" {
 }
 
 type FaultIndex = Int where 0 <= it < catalog.size
-type PinIndex = Int where 0 <= it < probe.all_pins.size
+type PinIndex = Int where 0 <= it < probing.all_pins.size
 
 // Probes are a move of their own, since there are so many that they'd crowd out the other tests.
-type TestIndex = Int where 0 <= it < bench.tests_with(:counter).size - probe.all_pins.size
-type Move = run(TestIndex) | probe(PinIndex) | answer(FaultIndex) | swap(Part) | hint | noise(Text)
+type TestIndex = Int where 0 <= it < bench.tests_with(:counter).size - probing.all_pins.size
+type Move = run(TestIndex) | pin(PinIndex) | answer(FaultIndex) | swap(Part) | hint | noise(Text)
 
 fn Session.check_symptom(edit self, fault: Fault, test: Test) {
   expect @say(test.command()).contains(display.show(symptom(fault, test), :plain))
@@ -223,14 +223,14 @@ test "in any session, the symptoms are the planted fault's, and it stays a candi
   moves: [Move; 4],
 ) {
   set_time_limit(120s)
-  (fault, kind) = (catalog[planted], each(Probe.all))
-  var session = session_with(fault.code(), kind)
+  (fault, probe) = (catalog[planted], each(Probe.all))
+  var session = session_with(fault.code(), probe)
   for move in moves {
     match move {
-      :run(index) => session.check_symptom(fault, bench.tests_with(kind)[index])
-      :probe(index) => session.check_symptom(fault, :probe(kind, probe.all_pins[index]))
+      :run(index) => session.check_symptom(fault, bench.tests_with(probe)[index])
+      :pin(index) => session.check_symptom(fault, :pin(probe, probing.all_pins[index]))
       :answer(index) => expect session.say("answer {catalog[index].code()}").starts_with("Right")
-        == look_alike(catalog[index], fault, kind)
+        == look_alike(catalog[index], fault, probe)
       :swap(part) => {
         expect session.respond("swap {part.label}").is_last == (part == fault.part)
         if part == fault.part { return }
@@ -280,8 +280,8 @@ test "two jobs get the same replies for just as long as each one's fault is the 
     ("U8 frame", "U8 blink", "timers"),
     ("U7 A0 A1", "U7 A1 A2", "sound tune"),
   )
-  kind = each(Probe.all)
-  var real = session_with(code, kind), twin = session_with(other_code, kind)
+  probe = each(Probe.all)
+  var real = session_with(code, probe), twin = session_with(other_code, probe)
   for line in [
     "memory tiles zeros",
     "answer U4 D0 low",
@@ -310,9 +310,9 @@ test "two jobs get the same replies for just as long as each one's fault is the 
 }
 
 test "a probe leaves just the faults whose `try` prints what your board did" {
-  (code, kind) = (each("U3 A3 A5", "U1 A3 A5", "U2 A0 A5", "U1 D1 low"), each(Probe.all))
+  (code, probe) = (each("U3 A3 A5", "U1 A3 A5", "U2 A0 A5", "U1 D1 low"), each(Probe.all))
   pin = each("U1 A3", "U3 A5", "U2 D0", "U2 D1", "U7 D0")
-  var session = session_with(code, kind)
+  var session = session_with(code, probe)
   shown = session.say("probe {pin}")
   var alike = List<Fault>()
   for fault in catalog {
