@@ -2,7 +2,7 @@
 // always gives the same reading for a test.
 import ./board { Board, Memory, clock_hz }
 import ./faults { Fault, Timer }
-import ./probing { Lamp, Pin, Probe, all_pins }
+import ./probing { Activity, Pin, Probe, all_pins }
 import ./screens { Screen }
 import ./tone { Melody, Note }
 import ./video
@@ -70,7 +70,7 @@ pub type Reading =
   | notes(Melody, List<Note>)  // what the meter heard in each beat
   | rates(List<Int>)           // each timer's ticks in a second
   | pulses(Int, Int)           // in how many accesses a pin was high, and how many there were
-  | lamp(Lamp)                 // which of the lamp probe's lamps was lit
+  | activity(Activity)         // whether a pin was low, high or pulsing
 
 pub fn run(switched_on: Board, test: Test) -> Reading {
   // A test has no board but the one that it's given, so it can't get around the fault.
@@ -95,7 +95,7 @@ pub fn run(switched_on: Board, test: Test) -> Reading {
       high = probing.count_high(board, pin, bytes)
       match probe {
         :counter => :pulses(high, bytes.size)
-        :lamp => :lamp(probing.lamp_for(high, bytes.size))
+        :lamp => :activity(probing.activity_of(high, bytes.size))
       }
     }
   }

@@ -136,8 +136,8 @@ test "each probe reads as the wire by wire model says, for every fault" {
 
       expect bench.symptom(fault, :pin(:counter, pin)) == :pulses(high, levels.size)
 
-      :lamp(lamp) = bench.symptom(fault, :pin(:lamp, pin)) else panic("not a lamp")
-      expect (lamp == :low) == (high == 0) and (lamp == :high) == (high == levels.size)
+      :activity(activity) = bench.symptom(fault, :pin(:lamp, pin)) else panic("not an activity")
+      expect (activity == :low) == (high == 0) and (activity == :high) == (high == levels.size)
     }
   }
 }

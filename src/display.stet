@@ -2,7 +2,7 @@
 import ./bench { Pattern, Reading }
 import ./board { clock_hz }
 import ./faults { Timer }
-import ./probing { Lamp }
+import ./probing { Activity }
 import ./tone { Melody, Note, hz_step }
 import ./video { Color, height, width }
 
@@ -15,7 +15,7 @@ pub fn show(reading: Reading, style: Style) -> Text {
     :notes(melody, notes) => show_notes(melody, notes)
     :rates(rates) => show_rates(rates)
     :pulses(high, accesses) => show_pulses(high, accesses)
-    :lamp(lamp) => "{state_of(lamp)}.\n"
+    :activity(activity) => "{words_for(activity)}.\n"
   }
 }
 
@@ -116,12 +116,12 @@ fn show_rates(rates: [Int]) -> Text {
   text
 }
 
-table state_of(lamp: Lamp) -> Str {
+table words_for(activity: Activity) -> Str {
   :low     => "Steady low"
   :high    => "Steady high"
   :pulsing => "Pulsing"
 }
 
 fn show_pulses(high: Int, accesses: Int) -> Text {
-  "{state_of(probing.lamp_for(high, accesses))}: high for {high} of {accesses} accesses.\n"
+  "{words_for(probing.activity_of(high, accesses))}: high for {high} of {accesses} accesses.\n"
 }

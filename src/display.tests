@@ -37,7 +37,7 @@ test "a pin is steady only if it's never high or always high" {
   expect show(:pulses(high, accesses), each(Style.all)) == line
 }
 
-test "a lamp is shown with no count" {
+test "a pin's activity is shown with no count" {
   (high, accesses, line) = each(
     (0, 256, "Steady low.\n"),
     (1, 256, "Pulsing.\n"),
@@ -45,7 +45,7 @@ test "a lamp is shown with no count" {
     (255, 256, "Pulsing.\n"),
     (32, 32, "Steady high.\n"),
   )
-  expect show(:lamp(probing.lamp_for(high, accesses)), each(Style.all)) == line
+  expect show(:activity(probing.activity_of(high, accesses)), each(Style.all)) == line
 }
 
 test "a picture in color has two pixels to a character" {
@@ -195,10 +195,10 @@ fn read_screen(text: Str, test: bench.Test, style: Style) -> Reading {
       :pulses(numbers[0], numbers[1])
     }
     :pin(:lamp, _) => match text {
-      "Steady low.\n" => :lamp(:low)
-      "Steady high.\n" => :lamp(:high)
-      "Pulsing.\n" => :lamp(:pulsing)
-      else => panic("not a lamp")
+      "Steady low.\n" => :activity(:low)
+      "Steady high.\n" => :activity(:high)
+      "Pulsing.\n" => :activity(:pulsing)
+      else => panic("not an activity")
     }
   }
 }

@@ -50,6 +50,6 @@ test "a stuck bit in the tone RAM and the same one in its latch are different an
 
 test "joined lines get past the lamp probe, so it can't rule them in or out" {
   var job = Job.new(fault_named("U3 A3 A5"), :lamp)
-  expect job.run(:pin(:lamp, pin_named("U3 A5"))) == :lamp(:pulsing)
+  expect job.run(:pin(:lamp, pin_named("U3 A5"))) == :activity(:pulsing)
   expect job.candidates == catalog
 }

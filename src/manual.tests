@@ -3,7 +3,7 @@ import server/scenarios
 import ./bench { Test, run, symptom }
 import ./board { Board, Memory }
 import ./faults { Fault, Part, catalog }
-import ./probing { Lamp, all_pins }
+import ./probing { Activity, all_pins }
 import ./screens { Screen }
 import ./session { Session }
 import ./tone { Melody }
@@ -177,16 +177,16 @@ test "a faulty line reads as good until the faulty part, and from there as the m
 test "the lamp probe shows a stuck bit from the faulty part on, and every other line pulses" {
   part = each(Part.all)
   for pin in all_pins {
-    expect run(Board.good(), :pin(:lamp, pin)) == :lamp(:pulsing)
+    expect run(Board.good(), :pin(:lamp, pin)) == :activity(:pulsing)
     for fault in part.faults() {
       is_reached = downstream(fault).has(pin.part)
-      lamp: Lamp = match (fault.defect, pin.wire) {
+      activity: Activity = match (fault.defect, pin.wire) {
         (:stuck(held, :low), :data_bit(line)) if is_reached and line == held => :low
         (:stuck(held, :high), :data_bit(line)) if is_reached and line == held => :high
         else => :pulsing
       }
 
-      expect symptom(fault, :pin(:lamp, pin)) == :lamp(lamp)
+      expect symptom(fault, :pin(:lamp, pin)) == :activity(activity)
     }
   }
 }

@@ -5,10 +5,11 @@ import ./faults { Fault, Line, Part }
 // Both kinds watch the same traffic. One counts it, and the other only lights a lamp.
 pub type Probe = counter | lamp
 
-pub type Lamp = low | high | pulsing
+// What a line did while it was watched. The lamp probe shows this and nothing more.
+pub type Activity = low | high | pulsing
 
-// Returns the lamp that's lit by a line that was high in this many of the accesses.
-pub fn lamp_for(high: Int, accesses: Int) -> Lamp {
+// Returns the activity of a line that was high in this many of the accesses.
+pub fn activity_of(high: Int, accesses: Int) -> Activity {
   if high == 0 { :low } else if high == accesses { :high } else { :pulsing }
 }
 
