@@ -111,7 +111,7 @@ pub fn symptom(fault: Fault, test: Test) -> Reading { run(Board.with_fault(fault
 
 // A probe gives a good board's reading until the pin's signal reaches the faulty part.
 pub proof fn probes_read_as_good_before_the_fault(fault: Fault, probe: Probe, pin: Pin) {
-  require pin.part.address_lines > 0 and probing.comes_before(pin, fault)
+  require not pin.part.is_timer_chip() and probing.comes_before(pin, fault)
 
   claim if symptom(fault, :pin(probe, pin)) returns reading {
     if run(Board.good(), :pin(probe, pin)) returns normal { reading == normal }

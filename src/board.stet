@@ -214,7 +214,7 @@ pub proof fn only_the_stopped_timer_is_still(stopped: Timer, timer: Timer, cycle
 
 // No fault in a memory's traffic reaches a timer.
 pub proof fn wiring_faults_leave_the_timers_alone(fault: Fault, timer: Timer, cycle: Size) {
-  require fault.part.address_lines > 0
+  require not fault.part.is_timer_chip()
 
   claim Board.with_fault(fault).ticks(timer, cycle) == Board.good().ticks(timer, cycle)
 }

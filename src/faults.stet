@@ -1,6 +1,5 @@
 // The board's parts, and everything that can go wrong with them.
 
-// A part with address lines has eight data lines too. The others are timer chips.
 pub table Part | label: Str | title: Str     | address_lines: Int | is_plural: Bool {
   bus_buffer   | "U1"       | "bus buffer"   | 8                  | false
   tile_ram     | "U2"       | "tile RAM"     | 8                  | false
@@ -12,6 +11,9 @@ pub table Part | label: Str | title: Str     | address_lines: Int | is_plural: B
   video_timers | "U8"       | "video timers" | 0                  | true
   tone_timers  | "U9"       | "tone timers"  | 0                  | true
 }
+
+// A timer chip carries no memory traffic. Every other part has address lines, and eight data lines.
+pub fn Part.is_timer_chip(self) -> Bool { @address_lines == 0 }
 
 // Each timer divides the clock by its period, and ticks on one output line of its chip.
 pub table Timer | chip: Part    | line: Line | period: Int {
@@ -32,7 +34,7 @@ pub const catalog: List<Fault> = Part.all.flat_map(part => part.faults())
 
 pub fn Part.faults(self) -> List<Fault> {
   var defects = List<Defect>()
-  if @address_lines > 0 {
+  if not @is_timer_chip() {
     for line in 0..8 { defects.extend([:stuck(line, :low), :stuck(line, :high)]) }
   }
 

@@ -21,7 +21,7 @@ pub const all_pins: List<Pin> = Part.all.flat_map(part => pins_of(part))
 
 fn pins_of(part: Part) -> List<Pin> {
   var wires = List<Wire>()
-  if part.address_lines > 0 {
+  if not part.is_timer_chip() {
     for line in 0..8 { wires.push(:data_bit(line)) }
   }
 
@@ -99,7 +99,7 @@ pub spec fn comes_before(pin: Pin, fault: Fault) -> Bool {
 
 // A faulty line reads as good until its signal reaches the faulty part.
 pub proof fn reads_as_good_before_the_fault(fault: Fault, pin: Pin, bytes: [u8]) {
-  require comes_before(pin, fault) and pin.part.address_lines > 0
+  require comes_before(pin, fault) and not pin.part.is_timer_chip()
   require bytes.size <= 1 << pin.part.address_lines
 
   claim if count_high(Board.with_fault(fault), pin, bytes) returns count {
