@@ -127,13 +127,6 @@ pub fn record(switched_on: Board, melody: Melody) -> List<u8> {
   tone.play(board)
 }
 
-// Faults that look alike count as the same answer.
-pub fn look_alike(one: Fault, other: Fault, probe: Probe) -> Bool {
-  claim result == every test in tests_with(probe) { symptom(one, test) == symptom(other, test) }
-
-  one == other or tests_with(probe).all(test => symptom(one, test) == symptom(other, test))
-}
-
 // Whether some test tells a board with this fault from a good one.
 pub fn shows(fault: Fault, probe: Probe) -> Bool {
   claim result == any test in tests_with(probe) { symptom(fault, test) != run(Board.good(), test) }

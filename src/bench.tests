@@ -73,29 +73,6 @@ test "joined lines in the tile latch repeat columns" {
   expect bad[..16] == concat([good[..4], good[..4], good[..4], good[12..16]])
 }
 
-fn all_readings(board: Board, probe: Probe) -> List<Reading> {
-  tests_with(probe).map(test => run(board, test))
-}
-
-test "every fault shows, and no two look alike, with either probe" {
-  probe = each(Probe.all)
-  groups = catalog.group_by(fault => all_readings(Board.with_fault(fault), probe))
-  expect not groups.has(all_readings(Board.good(), probe)) and groups.size == catalog.size
-}
-
-test "every fault shows without a probe, and only the tone unit's stuck bits need one" {
-  tests = tests_with(:counter).filter(test => test is not :pin(_, _))
-  groups = catalog.group_by(fault => tests.map(test => symptom(fault, test)))
-  expect not groups.has(tests.map(test => run(Board.good(), test)))
-
-  alike = groups.values().filter(group => group.size > 1)
-  expect alike.size == 16
-  for group in alike {
-    expect group.map(fault => fault.part) == [:tone_ram, :tone_latch]
-    expect group[0].defect is :stuck(_, _) and group[0].defect == group[1].defect
-  }
-}
-
 test "a recording tells no more faults apart than the meter does" {
   melody = each(Melody.all)
   for _, group in catalog.group_by(fault => symptom(fault, :sound(melody))) {

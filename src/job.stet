@@ -1,7 +1,8 @@
 // One repair job. The fault is private to this module, so the rest of the program can learn about
 // it only as the learner does.
 import random
-import ./bench { Reading, Test, look_alike, shows, symptom, tests_with }
+import ./alike { look_alike }
+import ./bench { Reading, Test, shows, symptom, tests_with }
 import ./board { Board }
 import ./faults { Fault, Part, catalog }
 import ./probing { Probe }

@@ -1,5 +1,5 @@
 // How the learner went about a job.
-import ./bench { look_alike }
+import ./alike { is_wasted }
 import ./faults { Fault, Part }
 import ./probing { Probe }
 
@@ -14,17 +14,12 @@ pub data Scorecard {
   probes: Int = 0,
   hints: Int = 0,
   wrong_answers: Int = 0,
-  needless_swaps: List<Part> = [],
+  failed_swaps: List<Part> = [],  // the parts that were replaced without mending the board
   diagnosis: Diagnosis = :unnamed,
 }
 
-// A swap isn't held against the learner if no test could have cleared that part.
-fn Scorecard.wasted_parts(self, fault: Fault, probe: Probe) -> Int {
-  @needless_swaps.count(part => not part.faults().any(other => look_alike(other, fault, probe)))
-}
-
 pub fn Scorecard.summary(self, fault: Fault, probe: Probe) -> Text {
-  wasted = @wasted_parts(fault, probe)
+  wasted = @failed_swaps.count(part => is_wasted(part, fault, probe))
   counts = [
     @tests.with_noun("test", "tests"),
     @probes.with_noun("probe", "probes"),

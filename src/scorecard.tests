@@ -2,11 +2,9 @@ import ./helpers { fault_named }
 
 test "swapping the wrong one of the tone RAM and its latch is a waste" {
   (swapped, faulty) = each((Part.tone_ram, "U7"), (Part.tone_latch, "U6"))
-  probe = each(Probe.all)
-  card = Scorecard { needless_swaps: [swapped] }
-  expect card.wasted_parts(fault_named("{faulty} D0 low"), probe) == 1
-  expect card.wasted_parts(fault_named("{faulty} A0 A1"), probe) == 1
-  expect card.wasted_parts(fault_named("U1 D0 low"), probe) == 1
+  fault = fault_named(each("{faulty} D0 low", "{faulty} A0 A1", "U1 D0 low"))
+  card = Scorecard { failed_swaps: [swapped] }
+  expect card.summary(fault, each(Probe.all)).contains(", 1 wasted part.\n")
 }
 
 test "only an unaided diagnosis is a master's repair" {
@@ -25,11 +23,11 @@ test "only an unaided diagnosis is a master's repair" {
 
 test "the first verdict that applies is given" {
   fault = fault_named("U8 blink")
-  var card = Scorecard { probes: 5, hints: 1, needless_swaps: [:tile_ram] }
+  var card = Scorecard { probes: 5, hints: 1, failed_swaps: [:tile_ram] }
   expect card.summary(fault, :counter).contains("the shop paid")
   card.diagnosis = :guessed
   expect card.summary(fault, :counter).contains("the shop paid")
-  card.needless_swaps = []
+  card.failed_swaps = []
   expect card.summary(fault, :counter).contains("that was a guess")
   card.diagnosis = :unnamed
   expect card.summary(fault, :counter).contains("name the fault")

@@ -2,7 +2,8 @@
 part secrecy
 
 import ./advice
-import ./bench { Reading, Test, look_alike, symptom }
+import ./alike { confirmation, explain, look_alike, progress }
+import ./bench { Reading, Test, symptom }
 import ./board { Board }
 import ./command { Command }
 import ./display { Style }
@@ -21,7 +22,7 @@ pub type Session {
   card: Scorecard = Scorecard {},
 }
   // "Already new" is never said of the faulty part, which would make the job impossible.
-  claim not @card.needless_swaps.has(@job.planted().part)
+  claim not @card.failed_swaps.has(@job.planted().part)
 
 // `sound` is what came out of the speaker, if the command played anything.
 pub data Reply { text: Text, sound: List<u8>? = none, is_last: Bool = false }
@@ -37,7 +38,7 @@ pub fn Session.new(job_number: Int, style: Style, probe: Probe) -> Session {
     probes: 0,
     hints: 0,
     wrong_answers: 0,
-    needless_swaps: [],
+    failed_swaps: [],
     diagnosis: :unnamed,
   }
 
@@ -140,7 +141,7 @@ fn Session.obey(edit self, wanted: Command) -> Reply {
   }
 
   claim if wanted is :swap(part) and part != fault.part {
-    if (old @card).needless_swaps.has(part) {
+    if (old @card).failed_swaps.has(part) {
       self == old self
     } else {
       result.text.ends_with("but the board still fails. {progress(@job.candidates, probe)}\n")
@@ -196,14 +197,12 @@ fn Session.obey(edit self, wanted: Command) -> Reply {
           old @card.diagnosis
         }
 
-  claim @card.needless_swaps
-    == if wanted is :swap(part)
-        and part != fault.part
-        and not (old @card).needless_swaps.has(part) {
-          old @card.needless_swaps + [part]
-        } else {
-          old @card.needless_swaps
-        }
+  claim @card.failed_swaps
+    == if wanted is :swap(part) and part != fault.part and not (old @card).failed_swaps.has(part) {
+      old @card.failed_swaps + [part]
+    } else {
+      old @card.failed_swaps
+    }
 
   // Nothing else rules out a candidate.
   claim wanted is :run(_) | :answer(_) | :swap(_) or @job.candidates == before
@@ -242,25 +241,6 @@ fn Session.compare(self, whose: Str, board: Board, test: Test) -> Reply {
   reply
 }
 
-fn progress(candidates: [Fault], probe: Probe) -> Text {
-  claim result.starts_with("{candidates.size} candidate")
-
-  // It says that they're the same answer just when no test tells any two of them apart.
-  claim result.ends_with("the same answer.")
-    == (candidates.size != 1 and every one in candidates {
-      every other in candidates {
-        every test in bench.tests_with(probe) { symptom(one, test) == symptom(other, test) }
-      }
-    })
-
-  if candidates.size == 1 { return "1 candidate is left." }
-  if candidates.all(candidate => look_alike(candidate, candidates[0], probe)) {
-    return "{candidates.size} candidates are left, and they're the same answer."
-  }
-
-  "{candidates.size} candidates are left."
-}
-
 fn Session.answer(edit self, guess: Fault) -> Reply {
   is_narrowed = @job.candidates.size == 1
   if @job.answer(guess) {
@@ -268,7 +248,7 @@ fn Session.answer(edit self, guess: Fault) -> Reply {
       @card.diagnosis = if is_narrowed { :narrowed } else { :guessed }
     }
 
-    return Reply { text: "Right! {diagnosis(@job.candidates, @job.probe)}" }
+    return Reply { text: "Right! {confirmation(@job.candidates, @job.probe)}" }
   }
 
   @card.wrong_answers += 1
@@ -280,22 +260,12 @@ fn Session.answer(edit self, guess: Fault) -> Reply {
   Reply { text: "No. {progress(@job.candidates, @job.probe)}\n{reason}\n" }
 }
 
-// A right answer may name a sound part that only looks faulty, so this goes by the candidates.
-fn diagnosis(candidates: [Fault], probe: Probe) -> Text {
-  claim if candidates is [only] { result.starts_with("The fault: {only.description()}.") }
-
-  if candidates is [only] { return "{explain(only, probe)}Now swap the part.\n" }
-  lines = candidates.map(candidate => "  {candidate.description()}\n")
-  "The fault is one of these, and no test can tell which:\n{lines.join("")}"
-    + "Now swap one of their parts, and the other if the board still fails.\n"
-}
-
 fn Session.swap(edit self, part: Part) -> Reply {
-  if @card.needless_swaps.has(part) { return Reply { text: "{part.label} is already new.\n" } }
+  if @card.failed_swaps.has(part) { return Reply { text: "{part.label} is already new.\n" } }
   article = if part.is_plural { "" } else { "a " }
   fitted = "You fit {article}new {part.title} at {part.label}"
   repair = @job.swap(part) else {
-    @card.needless_swaps.push(part)
+    @card.failed_swaps.push(part)
     return Reply {
       text: "{fitted}, but the board still fails. {progress(@job.candidates, @job.probe)}\n",
     }
@@ -308,19 +278,6 @@ fn Session.swap(edit self, part: Part) -> Reply {
       + @card.summary(repair.fault, @job.probe),
     is_last: true,
   }
-}
-
-fn explain(fault: Fault, probe: Probe) -> Text {
-  claim result.starts_with("The fault: {fault.description()}.")
-
-  var text = "The fault: {fault.description()}.\n"
-  for other in catalog {
-    if other != fault and look_alike(other, fault, probe) {
-      text.add("No test can tell that from {other.code()}, so they're the same answer.\n")
-    }
-  }
-
-  text
 }
 
 fn Session.hint(edit self) -> Reply {

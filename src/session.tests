@@ -67,16 +67,6 @@ test "a count that the lamp probe doesn't show is no evidence" {
   ]
 }
 
-// No two of the board's faults look alike, so no session gets this reply.
-test "a right answer that left two candidates would list both" {
-  expect diagnosis([fault_named("U6 D2 high"), fault_named("U7 D2 high")], :counter).lines() == [
-    "The fault is one of these, and no test can tell which:",
-    "  data bit D2 is stuck high in U6, the tone RAM",
-    "  data bit D2 is stuck high in U7, the tone latch",
-    "Now swap one of their parts, and the other if the board still fails.",
-  ]
-}
-
 test "an answer that puts the fault in a part that was just replaced is wrong" {
   var session = session_with("U7 D3 high")
   _ = session.say("swap U6")
