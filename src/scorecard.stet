@@ -1,9 +1,10 @@
 // How the learner went about a job.
 import ./alike { is_wasted }
+import ./bench { Test }
 import ./faults { Fault, Part }
 import ./probing { Probe }
 
-// The first right answer is a guess if more than one candidate was left just before it.
+// Whether the learner has named the fault, and if so, how they came to it.
 pub type Diagnosis = unnamed | guessed | narrowed
 
 // A learner who probes more often than this is hunting.
@@ -17,6 +18,23 @@ pub data Scorecard {
   failed_swaps: List<Part> = [],  // the parts that were replaced without mending the board
   diagnosis: Diagnosis = :unnamed,
 }
+
+pub fn Scorecard.count_test(edit self, test: Test) {
+  if test is :pin(_, _) { @probes += 1 } else { @tests += 1 }
+}
+
+pub fn Scorecard.count_hint(edit self) { @hints += 1 }
+
+// The first right answer is a guess if more than one candidate was left just before it.
+pub fn Scorecard.count_answer(edit self, is_right: Bool, candidates_before: Size) {
+  if not is_right {
+    @wrong_answers += 1
+  } else if @diagnosis == :unnamed {
+    @diagnosis = if candidates_before > 1 { :guessed } else { :narrowed }
+  }
+}
+
+pub fn Scorecard.count_failed_swap(edit self, part: Part) { @failed_swaps.push(part) }
 
 pub fn Scorecard.summary(self, fault: Fault, probe: Probe) -> Text {
   wasted = @failed_swaps.count(part => is_wasted(part, fault, probe))

@@ -224,7 +224,7 @@ fn Session.obey(edit self, wanted: Command) -> Reply {
 
 fn Session.run(edit self, test: Test) -> Reply {
   reading = @job.run(test)
-  if test is :pin(_, _) { @card.probes += 1 } else { @card.tests += 1 }
+  @card.count_test(test)
   @seen.push((test, reading))
   var reply = @report("your board", test, reading)
   if test is :sound(melody) { reply.sound = @job.record(melody) }
@@ -242,16 +242,13 @@ fn Session.compare(self, whose: Str, board: Board, test: Test) -> Reply {
 }
 
 fn Session.answer(edit self, guess: Fault) -> Reply {
-  is_narrowed = @job.candidates.size == 1
-  if @job.answer(guess) {
-    if @card.diagnosis == :unnamed {
-      @card.diagnosis = if is_narrowed { :narrowed } else { :guessed }
-    }
-
+  candidates_before = @job.candidates.size
+  is_right = @job.answer(guess)
+  @card.count_answer(is_right, candidates_before)
+  if is_right {
     return Reply { text: "Right! {confirmation(@job.candidates, @job.probe)}" }
   }
 
-  @card.wrong_answers += 1
   reason = match @seen.first_where(((test, reading)) => symptom(guess, test) != reading) {
     some((test, _)) => "Compare your reading with `try {guess.code()} on {test.command()}`."
     none => "None of the tests that you've run would show the difference."
@@ -265,7 +262,7 @@ fn Session.swap(edit self, part: Part) -> Reply {
   article = if part.is_plural { "" } else { "a " }
   fitted = "You fit {article}new {part.title} at {part.label}"
   repair = @job.swap(part) else {
-    @card.failed_swaps.push(part)
+    @card.count_failed_swap(part)
     return Reply {
       text: "{fitted}, but the board still fails. {progress(@job.candidates, @job.probe)}\n",
     }
@@ -285,7 +282,7 @@ fn Session.hint(edit self) -> Reply {
     text: "No test can narrow it down further. Type `suspects` to see what's left.\n",
   }
 
-  @card.hints += 1
+  @card.count_hint()
   groups = advice.group_sizes(advice.readings_of(@job.candidates, test))
   largest = groups.max() else panic("a suggested test has candidates to separate")
   Reply {
@@ -299,7 +296,7 @@ fn Session.hint(edit self) -> Reply {
 const most_listed = 4
 
 fn Session.suspects(edit self) -> Reply {
-  @card.hints += 1
+  @card.count_hint()
   Reply { text: "{progress(@job.candidates, @job.probe)}\n{list_by_part(@job.candidates)}" }
 }
 
