@@ -120,6 +120,17 @@ pub proof fn probes_read_as_good_before_the_fault(fault: Fault, probe: Probe, pi
   probing.reads_as_good_before_the_fault(fault, pin, checker_for(pin))
 }
 
+// Returns the test's recording, or none if it plays nothing.
+pub fn sound_of(board: Board, test: Test) -> List<u8>? {
+  claim match test {
+    :sound(melody) => result == record(board, melody)
+    else => result is none
+  }
+
+  :sound(melody) = test else return none
+  record(board, melody)
+}
+
 // Returns what comes out of the speaker in a sound test.
 pub fn record(switched_on: Board, melody: Melody) -> List<u8> {
   var board = copy switched_on

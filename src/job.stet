@@ -41,8 +41,8 @@ pub fn Job.run(edit self, test: Test) -> Reading {
   reading
 }
 
-pub fn Job.record(self, melody: Melody) -> List<u8> {
-  bench.record(Board.with_fault(@fault), melody)
+pub fn Job.sound_of(self, test: Test) -> List<u8>? {
+  bench.sound_of(Board.with_fault(@fault), test)
 }
 
 // Returns whether the answer is right. Either way, that's evidence too.

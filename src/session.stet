@@ -226,19 +226,23 @@ fn Session.run(edit self, test: Test) -> Reply {
   reading = @job.run(test)
   @card.count_test(test)
   @seen.push((test, reading))
-  var reply = @report("your board", test, reading)
-  if test is :sound(melody) { reply.sound = @job.record(melody) }
   is_normal = reading == bench.run(Board.good(), test)
   comparison = if is_normal { "Same as a good board." } else { "Differs from a good board." }
-  reply.text.add("{comparison} {progress(@job.candidates, @job.probe)}\n")
-  reply
+  Reply {
+    text: @report("your board", test, reading)
+      + "{comparison} {progress(@job.candidates, @job.probe)}\n",
+    sound: @job.sound_of(test),
+  }
 }
 
 // Runs a test on some other board than the job's, so it's no evidence.
 fn Session.compare(self, whose: Str, board: Board, test: Test) -> Reply {
-  var reply = @report(whose, test, bench.run(board, test))
-  if test is :sound(melody) { reply.sound = bench.record(board, melody) }
-  reply
+  Reply { text: @report(whose, test, bench.run(board, test)), sound: bench.sound_of(board, test) }
+}
+
+// Shows a reading under a heading that says whose it is.
+fn Session.report(self, whose: Str, test: Test, reading: Reading) -> Text {
+  "[{test.command()}, on {whose}]\n{display.show(reading, @style)}"
 }
 
 fn Session.answer(edit self, guess: Fault) -> Reply {
@@ -310,8 +314,4 @@ fn list_by_part(candidates: [Fault]) -> Text {
   }
 
   text
-}
-
-fn Session.report(self, whose: Str, test: Test, reading: Reading) -> Reply {
-  Reply { text: "[{test.command()}, on {whose}]\n{display.show(reading, @style)}" }
 }
