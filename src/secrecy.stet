@@ -12,8 +12,9 @@ spec fn are_twins(one: Session, two: Session) -> Bool {
 }
 
 // Gives the same command to twins. If the twin's fault is still a candidate in the real job, the
-// replies are the same and they're still twins, so that goes on for a whole job. `Session.obey`
-// claims which candidates stay: those that give the same reading, verdict or result of a swap.
+// replies are the same and they're still twins, so that goes on for a whole job. Each command's
+// method claims which candidates stay: those that give the same reading, verdict or result of a
+// swap.
 pub fn replies_tell_only_the_evidence(
   edit real: Session,
   edit twin: Session,

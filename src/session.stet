@@ -24,6 +24,11 @@ pub type Session {
   // "Already new" is never said of the faulty part, which would make the job impossible.
   claim not @card.failed_swaps.has(@job.planted().part)
 
+  // No command changes the fault or the probe.
+  claim every method {
+    @job.planted() == (old @job).planted() and @job.probe == old @job.probe
+  }
+
 // `sound` is what came out of the speaker, if the command played anything.
 pub data Reply { text: Text, sound: List<u8>? = none, is_last: Bool = false }
 
@@ -72,140 +77,39 @@ pub fn Session.respond(edit self, line: Str) -> Reply {
   @obey(wanted)
 }
 
-// Whatever is typed, on whichever board, the lamp probe's reading is one of three lines.
-// `Session.obey` claims that this is the text that a reply shows.
-pub proof fn the_lamp_probe_shows_no_count(line: Str, board: Board, style: Style) {
-  claim if command.parse(line, :lamp) returns wanted {
-    if wanted.test() is some(test) and test is :pin(_, _) {
-      if display.show(bench.run(board, test), style) returns shown {
-        shown == "Steady low.\n" or shown == "Steady high.\n" or shown == "Pulsing.\n"
-      }
-    }
-  }
-}
-
-// This is for claims, which can't call a method that edits.
+// This is for claims, which can't call a method that edits. It says whose promise each command
+// keeps, and doesn't call `Session.obey`, so that a command sent to the wrong method fails a proof.
 fn obeyed(session: Session, wanted: Command) -> (Session, Reply) {
   var after = copy session
-  reply = after.obey(wanted)
+  reply = match wanted {
+    :run(test) => after.run(test)
+    :run_good(test) => after.compare("a good board", Board.good(), test)
+    :run_with(fault, test) =>
+      after.compare("a board with {fault.code()}", Board.with_fault(fault), test)
+    :answer(guess) => after.answer(guess)
+    :swap(part) => after.swap(part)
+    :hint => after.hint()
+    :suspects => after.suspects()
+    :manual => Reply { text: manual }
+    :help => Reply { text: command.help(after.job.probe) }
+    :give_up => after.give_up()
+    :quit => Reply { text: after.farewell(), is_last: true }
+  }
+
   (after, reply)
 }
 
+// These claims are about all commands. Each command's own promise is on its method.
 fn Session.obey(edit self, wanted: Command) -> Reply {
-  spec fault = (old @job).planted()
-  spec before = (old @job).candidates
-  spec probe = (old @job).probe
-  claim @job.planted() == fault and @job.probe == probe
+  // Only leaving, or a swap of the faulty part, ends the job.
+  claim result.is_last == (wanted is :give_up | :quit or wanted == :swap(@job.planted().part))
 
-  // A test shows the faulty board's reading, says truly whether that's normal, and leaves the
-  // candidates that give it.
-  claim if wanted is :run(test) {
-    reading = bench.run(Board.with_fault(fault), test)
-    is_normal = reading == bench.run(Board.good(), test)
-    result.text
-        == "[{test.command()}, on your board]\n{display.show(reading, old @style)}"
-          + (if is_normal { "Same as" } else { "Differs from" })
-          + " a good board. {progress(@job.candidates, probe)}\n"
-      and @job.candidates == before.filter(candidate => symptom(candidate, test) == reading)
-  }
+  // Only a test, an answer or a swap rules out a candidate, and only a test makes a sound.
+  claim wanted is :run(_) | :answer(_) | :swap(_) or @job.candidates == old @job.candidates
+  claim wanted.test() is not none or result.sound is none
 
-  // A sound comes from the board that was asked to play it.
-  claim match wanted {
-    :run(:sound(melody)) => result.sound == bench.record(Board.with_fault(fault), melody)
-    :run_good(:sound(melody)) => result.sound == bench.record(Board.good(), melody)
-    :run_with(named, :sound(melody)) =>
-      result.sound == bench.record(Board.with_fault(named), melody)
-    else => result.sound is none
-  }
-
-  claim if wanted is :answer(guess) {
-    is_right = look_alike(guess, fault, probe)
-    result.text.starts_with(
-      if is_right { "Right! " } else { "No. {progress(@job.candidates, probe)}\n" }
-    )
-      and @job.candidates
-        == before.filter(candidate => look_alike(guess, candidate, probe) == is_right)
-  }
-
-  // A right answer's reply names the real fault, unless there's still more than one candidate.
-  claim if wanted is :answer(guess)
-      and look_alike(guess, fault, probe)
-      and @job.candidates.size == 1 {
-    result.text.starts_with("Right! The fault: {fault.description()}.")
-  }
-
-  // The faulty part can always be swapped, and only that or leaving ends the job.
-  claim result.is_last == (wanted is :give_up | :quit or wanted == :swap(fault.part))
-  claim if wanted == :swap(fault.part) {
-    result.text.ends_with(explain(fault, probe) + (old @card).summary(fault, probe))
-  }
-
-  claim if wanted is :swap(part) and part != fault.part {
-    if (old @card).failed_swaps.has(part) {
-      self == old self
-    } else {
-      result.text.ends_with("but the board still fails. {progress(@job.candidates, probe)}\n")
-        and @job.candidates
-          == before.filter(candidate => candidate.part != part and bench.shows(candidate, probe))
-    }
-  }
-
-  // A hint names the suggested test, and says truly what it can leave.
-  claim if wanted is :hint {
-    if advice.suggest(before, probe) is some(test) {
-      readings = advice.readings_of(before, test)
-      result.text
-        == "Try `{test.command()}`. The {before.size} candidates give "
-          + "{advice.different(readings)} different readings,\n"
-          + "so it will leave at most {advice.most_left(readings)}.\n"
-    } else {
-      result.text.starts_with("No test can narrow it down further.")
-    }
-  }
-
-  // The other replies are about the job or the board that they should be.
-  claim if wanted is :suspects { result.text.starts_with(progress(@job.candidates, probe)) }
-  claim if wanted is :give_up { result.text.starts_with("The fault: {fault.description()}.") }
-  claim if wanted is :run_good(test) {
-    result.text
-      == "[{test.command()}, on a good board]\n{display.show(bench.run(Board.good(), test), old @style)}"
-  }
-
-  claim if wanted is :run_with(named, test) {
-    result.text
-      == "[{test.command()}, on a board with {named.code()}]\n"
-        + display.show(symptom(named, test), old @style)
-  }
-
-  // The session remembers each reading, and the scorecard counts just what was done.
-  claim @seen
-    == if wanted is :run(test) { old @seen + [(test, symptom(fault, test))] } else { old @seen }
-  claim @card.tests == old @card.tests + Int(wanted is :run(test) and test is not :pin(_, _))
-  claim @card.probes == old @card.probes + Int(wanted is :run(:pin(_, _)))
-  claim @card.hints
-    == old @card.hints
-      + Int(wanted is :suspects or (wanted is :hint and advice.suggest(before, probe) is not none))
-  claim @card.wrong_answers
-    == old @card.wrong_answers
-      + Int(wanted is :answer(guess) and not look_alike(guess, fault, probe))
-  claim @card.diagnosis
-    == if old @card.diagnosis == :unnamed
-        and wanted is :answer(guess)
-        and look_alike(guess, fault, probe) {
-          if before.size > 1 { :guessed } else { :narrowed }
-        } else {
-          old @card.diagnosis
-        }
-
-  claim @card.failed_swaps
-    == if wanted is :swap(part) and part != fault.part and not (old @card).failed_swaps.has(part) {
-      old @card.failed_swaps + [part]
-    } else {
-      old @card.failed_swaps
-    }
-
-  // Nothing else rules out a candidate.
-  claim wanted is :run(_) | :answer(_) | :swap(_) or @job.candidates == before
+  // Only the readings of the job's own board are remembered.
+  claim wanted is :run(_) or @seen == old @seen
 
   match wanted {
     :run(test) => @run(test)
@@ -217,12 +121,30 @@ fn Session.obey(edit self, wanted: Command) -> Reply {
     :suspects => @suspects()
     :manual => Reply { text: manual }
     :help => Reply { text: command.help(@job.probe) }
-    :give_up => Reply { text: explain(@job.give_up(), @job.probe), is_last: true }
+    :give_up => @give_up()
     :quit => Reply { text: @farewell(), is_last: true }
   }
 }
 
 fn Session.run(edit self, test: Test) -> Reply {
+  // It shows and plays the faulty board's reading, and says truly whether that's normal.
+  spec faulty = Board.with_fault((old @job).planted())
+  spec shown = bench.run(faulty, test)
+  claim result.text
+    == "[{test.command()}, on your board]\n{display.show(shown, old @style)}"
+      + (if shown == bench.run(Board.good(), test) { "Same as" } else { "Differs from" })
+      + " a good board. {progress(@job.candidates, @job.probe)}\n"
+  claim result.sound == bench.sound_of(faulty, test)
+
+  // It leaves the candidates that give that reading, remembers it, and counts one test or probe.
+  claim @job.candidates
+    == (old @job).candidates.filter(candidate => symptom(candidate, test) == shown)
+  claim @seen == old @seen + [(test, shown)]
+  claim @card == match test {
+    :pin(_, _) => Scorecard { ..old @card, probes: old @card.probes + 1 }
+    else => Scorecard { ..old @card, tests: old @card.tests + 1 }
+  }
+
   reading = @job.run(test)
   @card.count_test(test)
   @seen.push((test, reading))
@@ -237,6 +159,10 @@ fn Session.run(edit self, test: Test) -> Reply {
 
 // Runs a test on some other board than the job's, so it's no evidence.
 fn Session.compare(self, whose: Str, board: Board, test: Test) -> Reply {
+  claim result.text
+    == "[{test.command()}, on {whose}]\n{display.show(bench.run(board, test), @style)}"
+  claim result.sound == bench.sound_of(board, test)
+
   Reply { text: @report(whose, test, bench.run(board, test)), sound: bench.sound_of(board, test) }
 }
 
@@ -245,7 +171,45 @@ fn Session.report(self, whose: Str, test: Test, reading: Reading) -> Text {
   "[{test.command()}, on {whose}]\n{display.show(reading, @style)}"
 }
 
+// Whatever is typed, on whichever board, the lamp probe's reading is one of three lines.
+// `Session.run` and `Session.compare` claim that this is the text that a reply shows.
+pub proof fn the_lamp_probe_shows_no_count(line: Str, board: Board, style: Style) {
+  claim if command.parse(line, :lamp) returns wanted {
+    if wanted.test() is some(test) and test is :pin(_, _) {
+      if display.show(bench.run(board, test), style) returns shown {
+        shown == "Steady low.\n" or shown == "Steady high.\n" or shown == "Pulsing.\n"
+      }
+    }
+  }
+}
+
 fn Session.answer(edit self, guess: Fault) -> Reply {
+  // It's right if no test tells it from the real fault, and leaves the candidates that would have
+  // had the same verdict.
+  spec fault = (old @job).planted()
+  spec before = (old @job).candidates
+  spec is_alike = look_alike(guess, fault, old @job.probe)
+  claim result.text.starts_with(
+    if is_alike { "Right! " } else { "No. {progress(@job.candidates, @job.probe)}\n" }
+  )
+  claim @job.candidates
+    == before.filter(candidate => look_alike(guess, candidate, @job.probe) == is_alike)
+
+  // A right answer's reply names the real fault, unless there's still more than one candidate.
+  claim if is_alike and @job.candidates.size == 1 {
+    result.text.starts_with("Right! The fault: {fault.description()}.")
+  }
+
+  // Each wrong answer is counted, and the first right one settles whether it was a guess.
+  claim @card == match (is_alike, old @card.diagnosis) {
+    (false, _) => Scorecard { ..old @card, wrong_answers: old @card.wrong_answers + 1 }
+    (true, :unnamed) => Scorecard {
+      ..old @card,
+      diagnosis: if before.size > 1 { :guessed } else { :narrowed },
+    }
+    else => old @card
+  }
+
   candidates_before = @job.candidates.size
   is_right = @job.answer(guess)
   @card.count_answer(is_right, candidates_before)
@@ -262,6 +226,25 @@ fn Session.answer(edit self, guess: Fault) -> Reply {
 }
 
 fn Session.swap(edit self, part: Part) -> Reply {
+  // The faulty part can always be swapped, which ends the job with the fault and the scorecard.
+  spec fault = (old @job).planted()
+  spec is_new = (old @card).failed_swaps.has(part)
+  claim result.is_last == (part == fault.part)
+  claim if part == fault.part {
+    @card == old @card
+      and result.text.ends_with(explain(fault, @job.probe) + @card.summary(fault, @job.probe))
+  }
+
+  // Any other part is ruled out and counted, but only once.
+  claim if is_new { self == old self }
+  claim if part != fault.part and not is_new {
+    result.text.ends_with("but the board still fails. {progress(@job.candidates, @job.probe)}\n")
+      and @job.candidates == (old @job).candidates.filter(candidate => {
+        candidate.part != part and bench.shows(candidate, @job.probe)
+      })
+      and @card == Scorecard { ..old @card, failed_swaps: old @card.failed_swaps + [part] }
+  }
+
   if @card.failed_swaps.has(part) { return Reply { text: "{part.label} is already new.\n" } }
   article = if part.is_plural { "" } else { "a " }
   fitted = "You fit {article}new {part.title} at {part.label}"
@@ -282,6 +265,23 @@ fn Session.swap(edit self, part: Part) -> Reply {
 }
 
 fn Session.hint(edit self) -> Reply {
+  // It names the suggested test, and says truly what that can leave.
+  spec candidates = (old @job).candidates
+  claim if advice.suggest(candidates, @job.probe) is some(test) {
+    readings = advice.readings_of(candidates, test)
+    result.text
+      == "Try `{test.command()}`. The {candidates.size} candidates give "
+        + "{advice.different(readings)} different readings,\n"
+        + "so it will leave at most {advice.most_left(readings)}.\n"
+  } else {
+    result.text.starts_with("No test can narrow it down further.")
+  }
+
+  // It's counted only if it has a test to suggest.
+  spec has_test = advice.suggest(candidates, old @job.probe) is not none
+  claim @card.hints == old @card.hints + Int(has_test)
+  claim @card == Scorecard { ..old @card, hints: @card.hints }
+
   test = advice.suggest(@job.candidates, @job.probe) else return Reply {
     text: "No test can narrow it down further. Type `suspects` to see what's left.\n",
   }
@@ -300,6 +300,10 @@ fn Session.hint(edit self) -> Reply {
 const most_listed = 4
 
 fn Session.suspects(edit self) -> Reply {
+  // It says how many candidates are left, and counts as a hint.
+  claim result.text.starts_with(progress(@job.candidates, @job.probe))
+  claim @card == Scorecard { ..old @card, hints: old @card.hints + 1 }
+
   @card.count_hint()
   Reply { text: "{progress(@job.candidates, @job.probe)}\n{list_by_part(@job.candidates)}" }
 }
@@ -314,4 +318,10 @@ fn list_by_part(candidates: [Fault]) -> Text {
   }
 
   text
+}
+
+fn Session.give_up(self) -> Reply {
+  claim result.text.starts_with("The fault: {@job.planted().description()}.")
+
+  Reply { text: explain(@job.give_up(), @job.probe), is_last: true }
 }
