@@ -32,18 +32,37 @@ fn plain_address(fault: Fault, part: Part, address: u8) -> u8 {
   number(levels)
 }
 
-// What comes out through the reader, address by address, after the processor writes these bytes.
-fn plain_traffic(fault: Fault, memory: Memory, reader: Part, bytes: [u8]) -> List<u8> {
-  var cells = junk
+// The address and the data in each access.
+data PlainTrace {
+  writes: List<(u8, u8)> = [],     // as they leave the bus buffer
+  at_ram: List<(u8, u8)> = [],     // in a read, as they leave the RAM
+  at_reader: List<(u8, u8)> = [],  // in a read, as they leave the latch or the bus buffer
+}
+
+// The processor writes these bytes, and then each address is read through the reader.
+fn plain_trace(fault: Fault, ram: Part, reader: Part, bytes: [u8]) -> PlainTrace {
+  var cells = junk, seen = PlainTrace {}
   for address, byte in bytes {
-    at = plain_address(fault, memory.ram, plain_address(fault, :bus_buffer, u8(address)))
-    cells[at] = plain_data(fault, :bus_buffer, byte)
+    at = plain_address(fault, :bus_buffer, u8(address))
+    written = plain_data(fault, :bus_buffer, byte)
+    seen.writes.push((at, written))
+    cells[plain_address(fault, ram, at)] = written
   }
 
-  List.filled_by(bytes.size, address => {
-    at = plain_address(fault, memory.ram, plain_address(fault, reader, u8(address)))
-    plain_data(fault, reader, plain_data(fault, memory.ram, cells[at]))
-  })
+  for address in 0..bytes.size {
+    after_reader = plain_address(fault, reader, u8(address))
+    after_ram = plain_address(fault, ram, after_reader)
+    byte = plain_data(fault, ram, cells[after_ram])
+    seen.at_ram.push((after_ram, byte))
+    seen.at_reader.push((after_reader, plain_data(fault, reader, byte)))
+  }
+
+  seen
+}
+
+// What comes out through the reader, address by address, after the processor writes these bytes.
+fn plain_traffic(fault: Fault, memory: Memory, reader: Part, bytes: [u8]) -> List<u8> {
+  plain_trace(fault, memory.ram, reader, bytes).at_reader.map(((_, byte)) => byte)
 }
 
 test "every faulty board agrees with the wire by wire model" {
@@ -105,23 +124,9 @@ fn plain_pins(fault: Fault, part: Part) -> List<(u8, u8)> {
     else => (Part.tile_ram, Part.tile_latch, 256)
   }
 
-  var cells = junk, pins = List<(u8, u8)>()
-  for address in 0..size {
-    at = plain_address(fault, :bus_buffer, u8(address))
-    byte = plain_data(fault, :bus_buffer, if address % 2 == 0 { 0x55 } else { 0xaa })
-    if part == :bus_buffer { pins.push((at, byte)) }
-    cells[plain_address(fault, ram, at)] = byte
-  }
-
-  for address in 0..size {
-    after_latch = plain_address(fault, latch, u8(address))
-    after_ram = plain_address(fault, ram, after_latch)
-    byte = plain_data(fault, ram, cells[after_ram])
-    if part == ram { pins.push((after_ram, byte)) }
-    if part == latch { pins.push((after_latch, plain_data(fault, latch, byte))) }
-  }
-
-  pins
+  checker = List.filled_by(size, address => u8(if address % 2 == 0 { 0x55 } else { 0xaa }))
+  seen = plain_trace(fault, ram, latch, checker)
+  if part == :bus_buffer { seen.writes } else if part == ram { seen.at_ram } else { seen.at_reader }
 }
 
 test "each probe reads as the wire by wire model says, for every fault" {
