@@ -6,9 +6,10 @@ import ./probing { Probe }
 // Returns the test that leaves the fewest candidates on average, or none if no test separates any
 // two. A tie goes to the earlier test.
 pub fn suggest(candidates: [Fault], probe: Probe) -> Test? {
+  // The test separates the candidates: whichever is the real fault, it rules out another.
   claim if result is some(test) {
-    tests_with(probe).has(test) and any one in candidates {
-      any other in candidates { symptom(one, test) != symptom(other, test) }
+    tests_with(probe).has(test) and not candidates.is_empty() and every real in candidates {
+      any other in candidates { symptom(other, test) != symptom(real, test) }
     }
   }
 
@@ -28,13 +29,6 @@ pub fn suggest(candidates: [Fault], probe: Probe) -> Test? {
   claim if result is some(best) {
     tests_with(probe).first_where(test => score(candidates, test) == score(candidates, best))
       == best
-  }
-
-  // Whichever candidate is the real fault, taking the hint rules out another.
-  claim if result is some(test) {
-    every real in candidates {
-      any other in candidates { symptom(other, test) != symptom(real, test) }
-    }
   }
 
   best = tests_with(probe).min_by(test => score(candidates, test)) else panic("the bench has tests")

@@ -75,14 +75,6 @@ test "a sound shows what was written beside what was heard" {
   expect lines[2] == "     0   120   255    632   255       103  | o       #                      |"
 }
 
-test "readings that differ never look the same" {
-  test = each(bench.tests_with(each(probing.Probe.all)))
-  readings = Set.of(catalog.map(fault => bench.symptom(fault, test))).keys()
-  for style in Style.all {
-    expect Set.of(readings.map(reading => show(reading, style))).size == readings.size
-  }
-}
-
 test "no two colors are drawn alike" {
   expect Set.of(Color.all.map(color => color.terminal_code)).size == 16
   expect Set.of(Color.all.map(color => copy color.symbol)).size == 16
@@ -203,6 +195,7 @@ fn read_screen(text: Str, test: bench.Test, style: Style) -> Reading {
   }
 }
 
+// It follows that readings which differ never look the same.
 test "every reading that any fault gives can be read back from the screen" {
   (test, style) = (each(bench.tests_with(each(probing.Probe.all))), each(Style.all))
   for reading in Set.of(catalog.map(fault => bench.symptom(fault, test))) {

@@ -49,10 +49,6 @@ pub fn Job.sound_of(self, test: Test) -> List<u8>? {
 pub fn Job.answer(edit self, guess: Fault) -> Bool {
   claim @fault == old @fault and @probe == old @probe
   claim result == every test in tests_with(@probe) { symptom(guess, test) == symptom(@fault, test) }
-
-  // Naming the planted fault is never marked wrong.
-  claim if guess == @fault { result }
-
   claim @candidates
     == (old @candidates).filter(candidate => look_alike(guess, candidate, @probe) == result)
 
