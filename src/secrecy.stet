@@ -32,10 +32,8 @@ pub fn replies_tell_only_the_evidence(
   spec is_told = wanted is :give_up or wanted == :swap(fault.part)
   spec is_hidden = not is_told and real.job.candidates.has(other)
 
-  // A fault that stays a candidate would have given the same reading,
-  prove if is_hidden and wanted is :run(test) { symptom(other, test) == symptom(fault, test) }
-
-  // or the same verdict,
+  // These two steps stay to show why the claim holds. Just as a fault that's still a candidate
+  // would have given the same reading, it would have had the same verdict,
   prove if is_hidden and wanted is :answer(guess) {
     look_alike(guess, other, real.job.probe) == look_alike(guess, fault, real.job.probe)
   }
@@ -43,7 +41,7 @@ pub fn replies_tell_only_the_evidence(
   // or failed with the same new part.
   prove if is_hidden and wanted is :swap(part) { other.part != part }
 
-  // The prover needs the rest a piece at a time.
+  // The prover can do without these pieces, but its search then takes many times as long.
   prove if is_hidden { real.job.candidates == twin.job.candidates }
   prove if is_hidden { real.card == twin.card }
   prove if is_hidden and wanted is :run(_) { real_reply.text == twin_reply.text }

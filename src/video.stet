@@ -70,7 +70,6 @@ fn draw_tile(board: Board, cell: Int, edit pixels: [u8]) {
       invariant has_tiles_before(board, pixels, cell, y, x)
 
       proof bits_of(code)
-      prove tile_dot(board, cell, x, y) == if is_lit(row, x) { ink } else { paper }
       pixels[corner + y * width + x] = if is_lit(row, x) { ink } else { paper }
     }
   }
@@ -98,7 +97,6 @@ fn draw_sprite(board: Board, sprite: Int, edit pixels: [u8]) {
     for x in 0..sprite_size {
       invariant has_sprite_before(board, pixels, sprite, line, x)
 
-      prove sprite_dot(board, sprite, x, line) == if is_lit(row, x) { color } else { none }
       proof next_sprite_dot(board, pixels, sprite, line, x)
       if is_lit(row, x) { pixels[y * width + (left + x) % 64] = color }
     }
