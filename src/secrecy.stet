@@ -43,11 +43,7 @@ pub fn replies_tell_only_the_evidence(
 
   // The prover can do without these pieces, but its search then takes many times as long.
   prove if is_hidden { real.job.candidates == twin.job.candidates }
-  prove if is_hidden { real.card == twin.card }
-  prove if is_hidden and wanted is :run(_) { real_reply.text == twin_reply.text }
   prove if is_hidden and wanted is :swap(_) { real_reply.text == twin_reply.text }
-  prove if wanted is :hint { real_reply.text == twin_reply.text }
-  prove if wanted is :suspects { real_reply.text == twin_reply.text }
 
   // A sound test's recording is itself a symptom.
   proof_only(
