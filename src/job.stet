@@ -6,7 +6,6 @@ import ./bench { Reading, Test, shows, symptom, tests_with }
 import ./board { Board }
 import ./faults { Fault, Part, catalog }
 import ./probing { Probe }
-import ./tone { Melody }
 
 // The candidates are the faults that fit everything that the learner has seen.
 pub type Job { fault: Fault, pub readonly probe: Probe, pub readonly candidates: List<Fault> }

@@ -1,6 +1,6 @@
 // The options and the sound file, tested by running the real main on a simulated machine. Whole
 // jobs are in transcripts/.
-import server/scenarios { CommandResult, read_file_bytes, run_command }
+import server/scenarios { read_file_bytes, run_command }
 import ./bench
 import ./board { Board }
 import ./helpers { broken }
